@@ -1,0 +1,43 @@
+// Builds scans of known shapes for the tests.
+
+import random
+import vectors { vec3 }
+import ./shapes { Point }
+
+pub const origin: Point = vec3(0.0, 0.0, 0.0)
+pub const east: Point = vec3(1.0, 0.0, 0.0)
+pub const north: Point = vec3(0.0, 1.0, 0.0)
+pub const up: Point = vec3(0.0, 0.0, 1.0)
+
+// Somewhere on a national grid.
+pub const far_away: Point = vec3(512_345.0, 5_412_345.0, 120.0)
+
+const spacing = 0.03
+
+// Returns evenly spaced fractions from 0 to 1, for points along this length.
+fn fractions(length: F64) -> List<F64> {
+  steps = (length / spacing).ceil().to_int(1, 10_000) else panic("a scene's part has no size")
+  List.filled_by(steps + 1, i => F64(i) / F64(steps))
+}
+
+// Returns points on the parallelogram that has these two sides.
+pub fn panel(corner: Point, side: Point, other_side: Point) -> List<Point> {
+  fractions(side.length()).flat_map(a => {
+    fractions(other_side.length()).map(b => corner + side * a + other_side * b)
+  })
+}
+
+// Moves each point by a normal error with this standard deviation, in each direction.
+pub fn noisy(points: [Point], deviation: F64 = 0.002, seed: Int = 1) -> List<Point> {
+  var rng = random.new(seed)
+  points.map(point => point + vec3(rng.normal(), rng.normal(), rng.normal()) * deviation)
+}
+
+// Returns the sine of the angle between two lines.
+pub fn misalignment(a: Point, b: Point) -> F64 { a.cross(b).length() / (a.length() * b.length()) }
+
+// Returns a direction that depends on the seed, with a length of 1.
+pub fn any_direction(seed: Int) -> Point {
+  var rng = random.new(seed)
+  vec3(rng.normal(), rng.normal(), rng.normal()).normalize() else up
+}
