@@ -1,5 +1,6 @@
 // Builds scans of known shapes for the tests.
 
+import math { tau }
 import random
 import vectors { vec3 }
 import ./shapes { Point }
@@ -24,6 +25,24 @@ fn fractions(length: F64) -> List<F64> {
 pub fn panel(corner: Point, side: Point, other_side: Point) -> List<Point> {
   fractions(side.length()).flat_map(a => {
     fractions(other_side.length()).map(b => corner + side * a + other_side * b)
+  })
+}
+
+// Returns points on a cylinder whose axis runs from `foot` to `foot + rise`. They cover this
+// fraction of its circumference, starting at the fraction `from`.
+pub fn shaft(
+  foot: Point,
+  rise: Point,
+  radius: F64,
+  turn: F64 = 1.0,
+  from: F64 = 0.0,
+) -> List<Point> {
+  u = rise.unit_perpendicular() else panic("a shaft has no length")
+  v = rise.cross(u) / rise.length()
+  fractions(tau * radius * turn).flat_map(a => {
+    angle = tau * (from + turn * a)
+    spoke = (u * angle.cos() + v * angle.sin()) * radius
+    fractions(rise.length()).map(b => foot + rise * b + spoke)
   })
 }
 
