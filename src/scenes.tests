@@ -60,3 +60,9 @@ pub fn any_direction(seed: Int) -> Point {
   var rng = random.new(seed)
   vec3(rng.normal(), rng.normal(), rng.normal()).normalize() else up
 }
+
+// Returns points scattered through the box that has this corner and size.
+pub fn dust(corner: Point, size: Point, count: Size, seed: Int = 1) -> List<Point> {
+  var rng = random.new(seed)
+  List.filled_by(count, _ => corner + size * vec3(rng.float(), rng.float(), rng.float()))
+}
