@@ -66,3 +66,10 @@ pub fn dust(corner: Point, size: Point, count: Size, seed: Int = 1) -> List<Poin
   var rng = random.new(seed)
   List.filled_by(count, _ => corner + size * vec3(rng.float(), rng.float(), rng.float()))
 }
+
+// Returns a frame of scaffold tubes, 2 m square, that runs east from this corner.
+pub fn scaffold(corner: Point) -> List<Point> {
+  [0.0, 1.0, 2.0].flat_map(along => {
+    shaft(corner + east * along, up * 2.0, 0.024) + shaft(corner + up * along, east * 2.0, 0.024)
+  })
+}
