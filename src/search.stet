@@ -16,3 +16,12 @@ pub data Search {
   min_radius: F64 = 0.06,
   max_radius: F64 = 2.0,
 }
+
+// The lower limit keeps a cell's number within an Int, and is finer than any scanner.
+const min_resolution = 1e-6
+
+pub fn Search.is_valid(self) -> Bool {
+  min_resolution <= @resolution < F64.infinity()
+    and 0.0 < @max_distance < F64.infinity()
+    and 0.0 < @min_radius <= @max_radius < F64.infinity()
+}

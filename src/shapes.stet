@@ -50,3 +50,9 @@ pub fn Shape.roughness(self, points: [Point]) -> F64 {
   for point in points { sum += @distance(point).powi(2) }
   (sum / F64(points.size)).sqrt()
 }
+
+// A million kilometers is beyond any map grid. Further out, an F64 can't hold a micrometer.
+export const max_coordinate = 1e9
+
+// It's false of NaN too.
+pub fn is_coordinate(value: F64) -> Bool { value.abs() <= max_coordinate }

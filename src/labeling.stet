@@ -1,0 +1,97 @@
+// Gives each of the scan's points to the nearest surface, and refits each surface to its points.
+
+import parallel
+import ./cloud { Cloud }
+import ./extraction { Extraction, extract, min_samples, unlabeled }
+import ./fitting { refine }
+import ./search { Search }
+import ./shapes { Point, Shape }
+
+// A connected piece of a plane or a cylinder. A member that's cut up by shadows has several.
+pub data Surface {
+  shape: Shape,
+
+  // The number of points whose label is this surface's index.
+  point_count: Size,
+}
+
+// Sets each point's label to the index of its surface in the result, or to `unlabeled`.
+pub fn find_surfaces(points: [Point], search: Search, edit labels: [i32]) -> List<Surface> {
+  require labels.size == points.size
+
+  cloud = Cloud.new(points, search.resolution)
+  rough = extract(cloud, search)
+  label(points, cloud, rough, search.max_distance, edit labels)
+
+  // The labels are set again, so that they agree with the shapes that are reported.
+  refined = refit_to_points(rough, points, labels)
+  label(points, cloud, refined, search.max_distance, edit labels)
+  tally(refined.shapes, labels)
+}
+
+fn label(points: [Point], cloud: Cloud, found: Extraction, max_distance: F64, edit labels: [i32]) {
+  require labels.size == points.size
+
+  labels.parallel_each((i, edit label) => {
+    label = nearest_shape(cloud, found, cloud.grid.sample_of[i], points[i], max_distance)
+  })
+}
+
+// Only the shapes at the point's own sample and its neighbors are tried, since a shape has no edges
+// and would otherwise take points from across the site.
+fn nearest_shape(
+  cloud: Cloud,
+  found: Extraction,
+  sample: u32,
+  point: Point,
+  max_distance: F64,
+) -> i32 {
+  links = cloud.nodes[sample].links()
+  var nearest = unlabeled, nearest_distance = max_distance
+  for i in 0..links.size + 1 {
+    owner = found.owners[if i == 0 { sample } else { links[i - 1] }]
+    if owner == unlabeled or owner == nearest { continue }
+
+    distance = found.shapes[owner].distance(point)
+    if distance <= nearest_distance { (nearest, nearest_distance) = (owner, distance) }
+  }
+
+  nearest
+}
+
+// Drops any shape that's left with too few points, or that its points don't determine.
+fn refit_to_points(rough: Extraction, points: [Point], labels: [i32]) -> Extraction {
+  groups = group(points, labels, rough.shapes.size)
+  fits = parallel.filled_by(groups.size, i => {
+    if groups[i].size < min_samples { none } else { refine(rough.shapes[i], groups[i]) }
+  })
+
+  var shapes = List<Shape>(), new_labels = List.filled(fits.size, unlabeled)
+  for i, fit in fits {
+    shape = fit else continue
+    new_labels[i] = i32(shapes.size)
+    shapes.push(shape)
+  }
+
+  owners = rough.owners.map(owner => if owner == unlabeled { owner } else { new_labels[owner] })
+  Extraction { shapes, owners }
+}
+
+// Returns each surface's points.
+pub fn group(points: [Point], labels: [i32], surface_count: Size) -> List<List<Point>> {
+  var groups = List.filled(surface_count, List<Point>())
+  for i, label in labels {
+    if label != unlabeled { groups[label].push(points[i]) }
+  }
+
+  groups
+}
+
+fn tally(shapes: [Shape], labels: [i32]) -> List<Surface> {
+  var surfaces = shapes.map(shape => Surface { shape, point_count: 0 })
+  for label in labels {
+    if label != unlabeled { surfaces[label].point_count += 1 }
+  }
+
+  surfaces
+}
