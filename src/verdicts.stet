@@ -1,0 +1,72 @@
+// Decides whether a member passes, from what was seen of it and how it stands.
+
+import ./coverage { Coverage }
+import ./shapes { PlanPoint }
+
+// What a member has to meet.
+pub data Criteria {
+  // In meters for each meter of height, so the default is 1 in 400.
+  max_lean: F64 = 0.0025,
+
+  // How far its foot may be from its designed position.
+  max_offset: F64 = 0.025,
+
+  // The fractions that have to be seen for it to be measured. The girth is a column's circumference
+  // or a wall's length. One scanner position sees a little under half of a column.
+  min_height_seen: F64 = 0.6,
+  min_girth_seen: F64 = 1.0 / 3.0,
+}
+
+pub fn Criteria.is_valid(self) -> Bool {
+  0.0 < @max_lean < F64.infinity()
+    and 0.0 < @max_offset < F64.infinity()
+    and 0.0 < @min_height_seen <= 1.0
+    and 0.0 < @min_girth_seen <= 1.0
+}
+
+// `toward` is a direction on the plan. Its length is 1, or 0 if the amount is.
+pub data Deviation { amount: F64, toward: PlanPoint }
+
+pub fn Deviation.of(vector: PlanPoint) -> Deviation {
+  Deviation { amount: vector.length(), toward: vector.normalize_or_zero() }
+}
+
+pub data Measurement {
+  // How far it moves sideways for each meter that it rises.
+  lean: Deviation,
+
+  // How far its foot is from the design. For a wall, that's at whichever end is further out.
+  offset: Deviation,
+}
+
+pub type Reason =
+  // No surface of the right kind and size is near the designed position.
+  | not_found
+  | too_little_girth
+  | too_little_height
+
+  // What's there isn't one straight cylinder or one flat face, so no single lean describes it.
+  | irregular
+
+pub type Verdict = passed(Measurement) | failed(Measurement) | unmeasured(Reason)
+
+pub data Finding { verdict: Verdict, seen: Coverage }
+
+pub const not_found = Finding { verdict: :unmeasured(:not_found), seen: Coverage {} }
+
+// `measurement` is none if the member is irregular. Each test is written so that NaN doesn't pass.
+pub fn judge(seen: Coverage, measurement: Measurement?, criteria: Criteria) -> Finding {
+  Finding { verdict: verdict(seen, measurement, criteria), seen }
+}
+
+fn verdict(seen: Coverage, measurement: Measurement?, criteria: Criteria) -> Verdict {
+  has_girth = seen.girth >= criteria.min_girth_seen
+  has_height = seen.height >= criteria.min_height_seen
+  if not has_girth { return :unmeasured(:too_little_girth) }
+  if not has_height { return :unmeasured(:too_little_height) }
+
+  measured = measurement else return :unmeasured(:irregular)
+  is_plumb = measured.lean.amount <= criteria.max_lean
+  is_in_place = measured.offset.amount <= criteria.max_offset
+  if is_plumb and is_in_place { :passed(measured) } else { :failed(measured) }
+}
