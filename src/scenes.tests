@@ -3,7 +3,11 @@
 import math { tau }
 import random
 import vectors { vec3 }
-import ./shapes { Point }
+import ./labeling { find_surfaces }
+import ./scan { Scan }
+import ./search { Search }
+import ./shapes { PlanPoint, Point }
+import ./verdicts { Deviation }
 
 pub const origin: Point = vec3(0.0, 0.0, 0.0)
 pub const east: Point = vec3(1.0, 0.0, 0.0)
@@ -72,4 +76,18 @@ pub fn scaffold(corner: Point) -> List<Point> {
   [0.0, 1.0, 2.0].flat_map(along => {
     shaft(corner + east * along, up * 2.0, 0.024) + shaft(corner + up * along, east * 2.0, 0.024)
   })
+}
+
+// Adds noise to the points, and finds their surfaces.
+pub fn scanned(exact: [Point], seed: Int = 1) -> Scan {
+  points = noisy(exact, seed: seed)
+  search = Search { seed: u64(seed) }
+  var labels = List<i32>.filled(points.size, 0)
+  surfaces = find_surfaces(points, search, edit labels)
+  Scan.new(points, labels, surfaces, search)
+}
+
+// Returns how far a measured lean or offset is from the true one.
+pub fn error_of(measured: Deviation, truth: PlanPoint) -> F64 {
+  (measured.toward * measured.amount - truth).length()
 }

@@ -1,0 +1,68 @@
+import vectors { vec2, vec3 }
+import ./scenes { east, error_of, far_away, north, origin, scaffold, scanned, shaft, up }
+import ./shapes { Point }
+import ./verdicts { Verdict }
+
+const design = Column { center: vec2(0.0, 0.0), radius: 0.25, bottom: 0.0, top: 3.0 }
+
+fn verdict_on(points: [Point], seed: Int = 1) -> Verdict {
+  design.check(scanned(points, seed), Criteria {}).verdict
+}
+
+test "lean and offset are measured to a millimeter, on a national grid" {
+  column = Column { ..design, center: far_away.xy(), bottom: far_away.z, top: far_away.z + 3.0 }
+  points = shaft(far_away + vec3(0.012, -0.005, 0.0), vec3(-0.003, 0.004, 3.0), 0.25, 0.45)
+  finding = column.check(scanned(points, each(0..4)), Criteria {})
+  :passed(measured) = finding.verdict else panic("{finding}")
+  expect error_of(measured.lean, vec2(-0.003, 0.004) / 3.0) < 0.001 / 3.0
+  expect error_of(measured.offset, vec2(0.012, -0.005)) < 0.001
+  expect finding.seen.height > 0.99 and finding.seen.girth.is_near(0.45, 0.01)
+}
+
+test "a column that leans or is out of place fails, in any direction" {
+  way = each(east, north, -east, -north)
+  expect verdict_on(shaft(origin, up * 3.0 + way * each(0.009, 0.3), 0.25, 0.5)) is :failed(_)
+  expect verdict_on(shaft(way * each(0.027, 0.2), up * 3.0, 0.25, 0.5)) is :failed(_)
+}
+
+test "a perfect column is unmeasured just under each limit, and passes just over it" {
+  from = each(0.0, 0.3, 0.6, 0.9)
+  expect verdict_on(shaft(origin, up * 3.0, 0.25, 0.32, from)) == :unmeasured(:too_little_girth)
+  expect verdict_on(shaft(origin, up * 3.0, 0.25, 0.35, from)) is :passed(_)
+  expect verdict_on(shaft(up * from, up * 1.77, 0.25)) == :unmeasured(:too_little_height)
+  expect verdict_on(shaft(up * from, up * 1.83, 0.25)) is :passed(_)
+}
+
+test "pieces between shadows add up, and the shadows don't" {
+  three = [0.0, 1.1, 2.2].flat_map(level => shaft(up * level, up * 0.8, 0.25, 0.5))
+  expect verdict_on(three) is :passed(_)
+
+  ends = [0.0, 2.2].flat_map(level => shaft(up * level, up * 0.8, 0.25, 0.5))
+  expect verdict_on(ends) == :unmeasured(:too_little_height)
+
+  sides = [0.0, 0.5].flat_map(from => shaft(origin, up * 3.0, 0.25, 0.2, from))
+  expect verdict_on(sides) is :passed(_)
+}
+
+test "what's seen on the floor below doesn't count" {
+  expect verdict_on(shaft(up * -3.0, up * 4.0, 0.25)) == :unmeasured(:too_little_height)
+}
+
+test "a column whose top has slipped or bent isn't passed on the strength of the rest" {
+  top = each(
+    shaft(up * 2.2 + east * 0.03, up * 0.8, 0.25),
+    shaft(up * 2.2, up * 0.8 + east * 0.04, 0.25),
+  )
+  expect verdict_on(shaft(origin, up * 2.2, 0.25) + top, each(0..3)) is not :passed(_)
+}
+
+test "scaffolding, a pipe, a neighbor or a raking prop isn't taken for the column" {
+  other = each(
+    scaffold(origin),
+    shaft(origin, up * 3.0, 0.2),
+    shaft(east * 0.55, up * 3.0, 0.25),
+    shaft(east * -0.5, up * 3.0 + east, 0.25),
+  )
+
+  expect verdict_on(other) == :unmeasured(:not_found)
+}
