@@ -1,0 +1,92 @@
+import vectors { vec2, vec3 }
+import ./scenes { east, error_of, far_away, north, origin, panel, scaffold, scanned, up }
+import ./verdicts { Verdict }
+
+// It runs east, so its faces are 0.1 to the north and the south.
+const design = Wall {
+  start: vec2(0.0, 0.0),
+  end: vec2(3.0, 0.0),
+  thickness: 0.2,
+  bottom: 0.0,
+  top: 3.0,
+}
+
+// Returns a whole face whose foot is this far north, and whose head is `tilt` further.
+fn face(foot: F64, tilt: F64 = 0.0) -> List<Point> {
+  panel(north * foot, east * 3.0, up * 3.0 + north * tilt)
+}
+
+fn verdict_on(points: [Point], seed: Int = 1) -> Verdict {
+  design.check(scanned(points, seed), Criteria {}).verdict
+}
+
+test "lean and offset are measured from either face, whichever way the wall runs" {
+  (forward, leftward) =
+    each((east, north), (-north, east), (vec3(0.6, 0.8, 0.0), vec3(-0.8, 0.6, 0.0)))
+  wall = Wall {
+    start: far_away.xy(),
+    end: (far_away + forward * 3.0).xy(),
+    thickness: 0.2,
+    bottom: far_away.z,
+    top: far_away.z + 3.0,
+  }
+
+  foot = far_away + leftward * (each(0.1, -0.1) + 0.012)
+  finding =
+    wall.check(scanned(panel(foot, forward * 3.0, up * 3.0 - leftward * 0.006)), Criteria {})
+  :passed(measured) = finding.verdict else panic("{finding}")
+  expect error_of(measured.lean, leftward.xy() * -0.002) < 0.0001
+  expect error_of(measured.offset, leftward.xy() * 0.012) < 0.0005
+  expect finding.seen.height > 0.99 and finding.seen.girth > 0.97
+}
+
+test "a wall fails if either face leans" {
+  side = each(0.1, -0.1)
+  expect verdict_on(face(side) + face(-side, each(0.009, -0.009, 0.1))) is :failed(_)
+}
+
+test "a wall that's skewed on the plan is offset by its worse end" {
+  (start, end) = each((0.0, 0.03), (0.03, 0.0))
+  points = panel(north * (0.1 + start), east * 3.0 + north * (end - start), up * 3.0)
+  expect verdict_on(points) is :failed(measured)
+    and error_of(measured.offset, vec2(0.0, 0.03)) < 0.001
+}
+
+test "a wall on the wrong side of its line fails by the whole distance" {
+  shift = each(0.2, -0.2, 0.12)
+  expect verdict_on(face(shift + 0.1) + face(shift - 0.1)) is :failed(measured)
+    and error_of(measured.offset, vec2(0.0, shift)) < 0.001
+}
+
+test "a wall that was barely seen is unmeasured" {
+  expect verdict_on(panel(north * 0.1, east * 0.95, up * 3.0)) == :unmeasured(:too_little_girth)
+  expect verdict_on(panel(north * 0.1, east * 3.0, up * 1.75)) == :unmeasured(:too_little_height)
+}
+
+test "pieces between shadows add up" {
+  strips = [0.0, 1.2, 2.4].flat_map(x => panel(vec3(x, 0.1, 0.0), east * 0.5, up * 3.0))
+  expect verdict_on(strips) is :passed(_)
+}
+
+test "a small board on the wall doesn't change its lean" {
+  board = panel(vec3(1.0, 0.118, 2.2), east * 0.8, up * 0.8)
+  expect verdict_on(face(0.1) + board) is :passed(measured) and measured.lean.amount < 0.0001
+}
+
+test "a wall with a step, or behind a large upright sheet, is irregular" {
+  lower = panel(north * 0.1, east * 3.0, up * 2.3)
+  upper = panel(vec3(0.0, 0.1 + each(0.02, -0.05), 2.3), east * 3.0, up * 0.7)
+  expect verdict_on(lower + upper) == :unmeasured(:irregular)
+}
+
+test "a wall's lean isn't hidden by the plumb wall that it continues" {
+  tilt = each(0.009, 0.012, 0.02)
+  neighbor = panel(vec3(3.0, 0.1, 0.0), east * 6.0, up * 3.0)
+  expect verdict_on(face(0.1, tilt) + neighbor, each(0..4)) is :failed(measured)
+    and error_of(measured.lean, vec2(0.0, tilt / 3.0)) < 0.0001
+}
+
+test "scaffolding, another wall or the floor isn't taken for the wall" {
+  other = each(scaffold(north * 0.1), face(0.3), face(1.0), panel(-north, east * 3.0, north * 2.0))
+  expect verdict_on(other) == :unmeasured(:not_found)
+}
