@@ -1,28 +1,38 @@
 // Finds the planes and cylinders in a laser scan, and measures walls and columns against their
 // design. Lengths are in meters, and z points up.
 
-pub module
+import parallel
+import ./src/columns { Column }
+import ./src/labeling { Surface, find_surfaces }
+import ./src/scan { Scan }
+import ./src/search { Search }
+import ./src/shapes { Point, is_coordinate }
+import ./src/verdicts { Criteria, Finding }
+import ./src/walls { Wall }
 
-import ./src/extraction
-import ./src/labeling { find_surfaces }
-import ./src/search
-import ./src/shapes { is_coordinate }
+pub type Member = column(Column) | wall(Wall)
 
-pub type Cylinder = shapes.Cylinder
+pub data Settings { search: Search = Search {}, criteria: Criteria = Criteria {} }
 
-pub type Plane = shapes.Plane
+pub data Report {
+  // A point's label is an index into this.
+  surfaces: List<Surface>,
 
-pub type Shape = shapes.Shape
-
-pub type Point = shapes.Point
-pub type Search = search.Search
-pub type Surface = labeling.Surface
+  // One for each member, in the design's order.
+  findings: List<Finding>,
+}
 
 // Points and surfaces are numbered in 32 bits.
 export const max_points = 2_147_483_647
 
 // Why a call was refused. A number is the index of the first bad item.
-pub type Problem = wrong_label_count | too_many_points | bad_search | bad_point(Size)
+pub type Problem =
+  | wrong_label_count
+  | too_many_points
+  | bad_search
+  | bad_criteria
+  | bad_member(Size)
+  | bad_point(Size)
 
 Problem is Shown {
   fn text(self) -> Text { describe_problem(self) }
@@ -32,30 +42,62 @@ export fn describe_problem(problem: Problem) -> Text {
   match problem {
     :wrong_label_count => "there has to be one label for each point"
     :too_many_points => "a scan can have at most {max_points} points"
-    :bad_search => "the search's lengths have to be positive and finite, and its radii in order"
+    :bad_search =>
+      "the search needs positive, finite lengths, radii in order, and a resolution of at least 1e-6"
+    :bad_criteria => "tolerances have to be positive and finite, and fractions over 0 and at most 1"
+    :bad_member(index) =>
+      "member {index} has a bad position or size, or a radius outside the search's range"
     :bad_point(index) => "point {index} isn't finite, or is over 1e9 m from the origin"
   }
 }
 
-pub data Report {
-  // A point's label is an index into this.
-  surfaces: List<Surface>,
+export fn default_settings() -> Settings { Settings {} }
+
+// Finds the scan's surfaces, sets each point's label to the index of its surface or to `unlabeled`,
+// and measures each member of the design. If it fails, the labels are left as they were.
+export fn check_floor(
+  points: [Point],
+  design: [Member],
+  settings: Settings,
+  edit labels: [i32],
+) -> Report fails Problem uses nothing {
+  if labels.size != points.size { fail :wrong_label_count }
+  if find_problem(points, design, settings) is some(problem) { fail problem }
+
+  // The search never sees the design, so it can't find a member just because one was expected.
+  surfaces = find_surfaces(points, settings.search, edit labels)
+  scan = Scan.new(points, labels, surfaces, settings.search)
+  Report {
+    surfaces,
+    findings: parallel.map(design, member => member.check(scan, settings.criteria)),
+  }
 }
 
-export fn default_search() -> Search { Search {} }
+fn find_problem(points: [Point], design: [Member], settings: Settings) -> Problem? {
+  if points.size > max_points { return :too_many_points }
+  if not settings.search.is_valid() { return :bad_search }
+  if not settings.criteria.is_valid() { return :bad_criteria }
+  if design.find_where(member => not member.is_valid(settings.search)) is some(index) {
+    return :bad_member(index)
+  }
 
-// Finds the scan's surfaces, and sets each point's label to the index of its surface, or to
-// `unlabeled`. If it fails, the labels are left as they were.
-export fn check_floor(points: [Point], settings: Search, edit labels: [i32]) -> Report fails Problem
-    uses nothing {
-  if labels.size != points.size { fail :wrong_label_count }
-  if points.size > max_points { fail :too_many_points }
-  if not settings.is_valid() { fail :bad_search }
-  if points.find_where(point => not is_point(point)) is some(index) { fail :bad_point(index) }
-
-  Report { surfaces: find_surfaces(points, settings, edit labels) }
+  :bad_point(try points.find_where(point => not is_point(point)))
 }
 
 fn is_point(point: Point) -> Bool {
   is_coordinate(point.x) and is_coordinate(point.y) and is_coordinate(point.z)
+}
+
+fn Member.is_valid(self, search: Search) -> Bool {
+  match self {
+    :column(column) => column.is_valid(search)
+    :wall(wall) => wall.is_valid()
+  }
+}
+
+fn Member.check(self, scan: Scan, criteria: Criteria) -> Finding {
+  match self {
+    :column(column) => column.check(scan, criteria)
+    :wall(wall) => wall.check(scan, criteria)
+  }
 }

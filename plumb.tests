@@ -1,10 +1,21 @@
-import vectors { vec3 }
-import ./src/scenes { east, north, origin, panel }
+import arrays
+import vectors { vec2, vec3 }
+import ./src/scenes { dust, east, noisy, north, origin, panel, scaffold, shaft, up }
+
+const column = Column { center: vec2(0.5, 0.6), radius: 0.15, bottom: 0.0, top: 2.0 }
+
+const wall = Wall {
+  start: vec2(0.0, -0.1),
+  end: vec2(2.0, -0.1),
+  thickness: 0.2,
+  bottom: 0.0,
+  top: 2.0,
+}
 
 // Returns why a call is refused, having checked that its labels were left alone.
-fn refusal(points: [Point], settings: Search = Search {}) -> Problem? {
+fn refusal(points: [Point], settings: Settings = Settings {}, design: [Member] = []) -> Problem? {
   var labels = List<i32>.filled(points.size, 77)
-  _ = check_floor(points, settings, edit labels) catch problem {
+  _ = check_floor(points, design, settings, edit labels) catch problem {
     expect labels.all(label => label == 77)
     return problem
   }
@@ -15,14 +26,14 @@ fn refusal(points: [Point], settings: Search = Search {}) -> Problem? {
 test "a floor is found and labeled" {
   points = panel(origin, east, north)
   var labels = List<i32>.filled(points.size, 77)
-  report = check_floor(points, default_search(), edit labels)
+  report = check_floor(points, [], default_settings(), edit labels)
   expect report.surfaces.map(surface => surface.point_count) == [points.size]
   expect labels.all(label => label == 0)
 }
 
 test "there has to be a label for each point" {
   var labels = List<i32>.filled(each(0, 2), 77)
-  expect check_floor([origin], Search {}, edit labels) fails :wrong_label_count
+  expect check_floor([origin], [], Settings {}, edit labels) fails :wrong_label_count
 }
 
 test "a point that isn't a place is refused" {
@@ -33,7 +44,7 @@ test "a point that isn't a place is refused" {
 
 test "a search that makes no sense is refused" {
   bad = each(0.0, -1.0, F64.nan(), F64.infinity())
-  settings = each(
+  search = each(
     Search { resolution: bad },
     Search { max_distance: bad },
     Search { min_radius: bad },
@@ -41,11 +52,118 @@ test "a search that makes no sense is refused" {
     Search { min_radius: 0.5, max_radius: 0.4 },
   )
 
-  expect refusal([origin], settings) == some(:bad_search)
+  expect refusal([origin], Settings { search }) == some(:bad_search)
 }
 
 test "an empty scan, a repeated point and the furthest points are all accepted" {
   expect refusal([]) is none
   expect refusal(List.filled(500, east)) is none
-  expect refusal([east * 1e9, east * -1e9], Search { resolution: 1e-6 }) is none
+  expect refusal([east * 1e9, east * -1e9], Settings { search: Search { resolution: 1e-6 } })
+    is none
+}
+
+test "criteria that make no sense are refused" {
+  bad = each(0.0, -1.0, F64.nan(), F64.infinity())
+  criteria = each(
+    Criteria { max_lean: bad },
+    Criteria { max_offset: bad },
+    Criteria { min_height_seen: bad },
+    Criteria { min_girth_seen: bad },
+    Criteria { min_height_seen: 60.0 },
+  )
+
+  expect refusal([origin], Settings { criteria }) == some(:bad_criteria)
+}
+
+test "a member that makes no sense is refused" {
+  member = each(
+    Member.column(Column { ..column, radius: 250.0 }),
+    Member.column(Column { ..column, radius: 0.0 }),
+    Member.column(Column { ..column, top: 0.0 }),
+    Member.column(Column { ..column, center: vec2(F64.nan(), 0.0) }),
+    Member.wall(Wall { ..wall, end: wall.start }),
+    Member.wall(Wall { ..wall, thickness: 0.0 }),
+    Member.wall(Wall { ..wall, top: -1.0 }),
+    Member.wall(Wall { ..wall, top: F64.infinity() }),
+  )
+
+  expect refusal([origin], design: [:column(column), member]) == some(:bad_member(1))
+}
+
+fn room() -> List<Point> {
+  noisy(
+    panel(origin, east * 2.0, north)
+      + panel(origin, east * 2.0, up * 2.0)
+      + shaft(vec3(0.5, 0.6, 0.0), vec3(0.01, 0.0, 2.0), 0.15, 0.5)
+      + shaft(vec3(1.5, 0.6, 0.0), up, 0.15)
+      + scaffold(north * 0.9)
+      + dust(origin, vec3(2.0, 1.0, 2.0), 500)
+  )
+}
+
+const room_design: List<Member> = [
+  :wall(wall),
+  :column(column),
+  :column(Column { ..column, center: vec2(1.5, 0.6) }),
+  :column(Column { ..column, center: vec2(1.0, 0.9) }),
+]
+
+fn checked(
+  points: [Point],
+  design: [Member],
+  settings: Settings = Settings {},
+) -> (Report, List<i32>) {
+  var labels = List<i32>.filled(points.size, 77)
+  report = check_floor(points, design, settings, edit labels)
+  (report, labels)
+}
+
+test "each member of a room gets its verdict, in the design's order" {
+  (report, _) = checked(room(), room_design)
+  expect report.findings.map(finding => finding.verdict)
+    is [:passed(_), :failed(_), :unmeasured(:too_little_height), :unmeasured(:not_found)]
+}
+
+test "the caller's criteria are the ones that apply" {
+  criteria = Criteria { max_lean: 0.006, min_height_seen: 0.4 }
+  (report, _) = checked(room(), room_design, Settings { criteria })
+  expect report.findings[..3].all(finding => finding.verdict is :passed(_))
+}
+
+test "the labels don't depend on the design" {
+  expect checked(room(), room_design).1 == checked(room(), []).1
+}
+
+// Most generated numbers are refused, so these are spread over the range that isn't.
+fn extreme(pick: u8) -> F64 { [1e-300, 1e-6, 0.01, 0.025, 0.15, 1.0, 2.0, 1e9][pick % 8] }
+
+test "no settings or design make it panic" (picks: [u8; 9]) {
+  [resolution, max_distance, radius, share, tolerance, length, thickness, height, scale] =
+    arrays.map(picks, extreme)
+  settings = Settings {
+    search: Search { resolution, max_distance, min_radius: 1e-300, max_radius: 1e300 },
+    criteria: Criteria { max_offset: tolerance, min_girth_seen: min(share, 1.0) },
+  }
+
+  design: List<Member> = [
+    :column(Column { ..column, radius, top: height }),
+    :wall(Wall {
+      start: vec2(0.0, 0.0),
+      end: vec2(length, 0.0),
+      thickness,
+      bottom: 0.0,
+      top: height,
+    }),
+  ]
+
+  points = panel(origin, east * 0.4, up * 0.4) + shaft(vec3(0.5, 0.6, 0.0), up * 0.4, 0.15, 0.5)
+  problem = refusal(points.map(point => point * scale), settings, design)
+  expect problem
+    == if resolution < 1e-6 {
+      some(:bad_search)
+    } else if length < 1e-6 {
+      some(:bad_member(1))
+    } else {
+      none
+    }
 }

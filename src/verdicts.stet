@@ -48,7 +48,8 @@ pub type Reason =
   // What's there isn't one straight cylinder or one flat face, so no single lean describes it.
   | irregular
 
-pub type Verdict = passed(Measurement) | failed(Measurement) | unmeasured(Reason)
+// `unmeasured` is first, so that a verdict that C has only zeroed isn't a pass.
+pub type Verdict = unmeasured(Reason) | failed(Measurement) | passed(Measurement)
 
 pub data Finding { verdict: Verdict, seen: Coverage }
 
