@@ -6,3 +6,34 @@ stet build --lib c plumb.stet -o dist/c
 hosts/cpp/build.sh
 
 dist/tests 2 1200 3
+
+# Runs the site program, and expects an exit code and a line that matches a pattern.
+expect_site() {
+  wanted=$1 pattern=$2
+  shift 2
+  status=0
+  dist/site "$@" > dist/site.out 2>&1 || status=$?
+  if [ "$status" != "$wanted" ] || ! grep -q "$pattern" dist/site.out; then
+    echo "site $*: expected exit code $wanted and '$pattern', but got $status and:"
+    cat dist/site.out
+    exit 1
+  fi
+}
+
+dist/make_demo dist/design.txt dist/scan.xyz
+expect_site 1 '^W1 .* FAILED .* 26\.5 mm N$' dist/design.txt dist/scan.xyz
+
+grep C3 dist/design.txt > dist/one.txt
+expect_site 0 '^C3 .* passed ' dist/one.txt dist/scan.xyz 7
+
+grep C1 dist/design.txt > dist/one.txt
+expect_site 1 '^C1 .* UNMEASURED: too little' dist/one.txt dist/scan.xyz
+
+printf '0 0 0\n1 2\n' > dist/short.xyz
+expect_site 2 "short.xyz:2: can't understand" dist/design.txt dist/short.xyz
+expect_site 2 "can't read dist/missing.xyz" dist/design.txt dist/missing.xyz
+expect_site 2 'has no members' /dev/null dist/scan.xyz
+expect_site 2 'the seed has to be' dist/design.txt dist/scan.xyz -1
+
+echo 'column C9 0 0 300 0 3200' > dist/one.txt
+expect_site 2 'member 0 has a bad' dist/one.txt /dev/null
