@@ -141,8 +141,23 @@ fn Region.score(self, cloud: Cloud, search: Search) -> F64 {
   total
 }
 
-// Whether it's too small to trust, or as narrow as the side of a tube or the edge of a board.
+// A region's width is measured at this many places, over a circle whose radius is this many cells.
+const width_probes = 15
+const probe_radius = 6.0
+
+// Whether it's too small to trust, or is mostly as narrow as the side of a tube. Tubes that are
+// joined in a frame are wide as a whole, so the width is measured locally.
 fn Region.is_clutter(self, cloud: Cloud, search: Search) -> Bool {
-  @samples.size < min_samples
-    or Spread.of(cloud.positions(every_few(@samples))).width < search.resolution
+  if @samples.size < min_samples { return true }
+
+  positions = cloud.positions(@samples)
+  radius = probe_radius * search.resolution
+  var narrow_count = 0
+  for probe in 0..width_probes {
+    center = positions[probe * positions.size / width_probes]
+    around = positions.filter(position => (position - center).length_squared() <= radius * radius)
+    if Spread.of(around).width < search.resolution { narrow_count += 1 }
+  }
+
+  narrow_count * 2 > width_probes
 }

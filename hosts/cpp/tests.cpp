@@ -42,6 +42,25 @@ static void expect_true_labels(const std::vector<Point> &points, const std::vect
   for (size_t k = 0; k < counts.size(); k++) EXPECT(counts[k] == report.surfaces[k].point_count);
 }
 
+static bool is_on_scaffold(const Floor &floor, Point point) {
+  return std::any_of(floor.solids.begin(), floor.solids.end(), [&](const scanner::Solid &solid) {
+    if (solid.radius != Floor::tube_radius) return false;
+    double along = std::clamp(dot(point - solid.corner, solid.side) / dot(solid.side, solid.side), 0.0, 1.0);
+    return length(point - solid.corner - solid.side * along) < solid.radius + 0.005;
+  });
+}
+
+// A tube may touch a surface, but no surface may be made mostly of tubes.
+static void expect_no_scaffold_surface(const Floor &floor, const std::vector<Point> &points,
+                                       const std::vector<int32_t> &labels, const plumb::Report &report) {
+  std::vector<int64_t> votes(report.surfaces.size());
+  for (size_t i = 0; i < points.size(); i += 37) {
+    if (labels[i] != plumb_unlabeled) votes[labels[i]] += is_on_scaffold(floor, points[i]) ? 1 : -1;
+  }
+
+  for (int64_t vote : votes) EXPECT(vote <= 0);
+}
+
 static void test_a_floor_is_measured(int bays, int rays_per_turn, unsigned seed) {
   Floor floor(bays, seed);
   std::vector<Point> points = scanner::scan(floor.solids, floor.stations, rays_per_turn, seed);
@@ -53,6 +72,7 @@ static void test_a_floor_is_measured(int bays, int rays_per_turn, unsigned seed)
   plumb::Report report = plumb::check_floor(points, floor.design, settings, labels);
   std::chrono::duration<double> took = std::chrono::steady_clock::now() - start;
   expect_true_labels(points, labels, report);
+  expect_no_scaffold_surface(floor, points, labels, report);
   EXPECT(report.findings.size() == floor.design.size());
 
   double lean_error = 0, offset_error = 0;
