@@ -42,7 +42,7 @@ pub fn Column.check(self, scan: Scan, criteria: Criteria) -> Finding {
   judge(seen, if is_regular { @measure(cylinder) } else { none }, criteria)
 }
 
-// Whether it's a cylinder of about this size, nearly upright, with its axis inside the column.
+// Whether it's a cylinder of about this size, roughly upright, with its axis inside the column.
 fn Column.could_be(self, shape: Shape) -> Bool {
   :cylinder(cylinder) = shape else return false
   level = cylinder.center.z.clamp(@bottom, @top)

@@ -23,6 +23,7 @@ test "a column that leans or is out of place fails, in any direction" {
   way = each(east, north, -east, -north)
   expect verdict_on(shaft(origin, up * 3.0 + way * each(0.009, 0.3), 0.25, 0.5)) is :failed(_)
   expect verdict_on(shaft(way * each(0.027, 0.2), up * 3.0, 0.25, 0.5)) is :failed(_)
+  expect verdict_on(shaft(way * -0.5, up * 3.0 + way, 0.25)) is :failed(_)
 }
 
 test "a perfect column is unmeasured just under each limit, and passes just over it" {
@@ -56,12 +57,17 @@ test "a column whose top has slipped or bent isn't passed on the strength of the
   expect verdict_on(shaft(origin, up * 2.2, 0.25) + top, each(0..3)) is not :passed(_)
 }
 
+test "a top that's bent too sharply to pass for a column still counts against it" {
+  top = shaft(up * 2.55, up * 0.45 + east * 0.1, 0.25)
+  expect verdict_on(shaft(origin, up * 2.55, 0.25) + top, each(0..3)) == :unmeasured(:irregular)
+}
+
 test "scaffolding, a pipe, a neighbor or a raking prop isn't taken for the column" {
   other = each(
     scaffold(origin),
     shaft(origin, up * 3.0, 0.2),
     shaft(east * 0.55, up * 3.0, 0.25),
-    shaft(east * -0.5, up * 3.0 + east, 0.25),
+    shaft(east * -1.5, (up + east) * 3.0, 0.25),
   )
 
   expect verdict_on(other) == :unmeasured(:not_found)

@@ -10,8 +10,8 @@ pub data Piece { shape: Shape, points: List<Point> }
 
 pub data Scan { pieces: List<Piece>, search: Search }
 
-// A surface that's over 10 degrees from how a member should stand is something else, like a prop.
-pub const min_alignment_cosine = 0.985
+// A surface that's over 30 degrees from how a member should stand is something else, like a prop.
+pub const min_alignment_cosine = 0.866
 
 pub fn Scan.new(points: [Point], labels: [i32], surfaces: [Surface], search: Search) -> Scan {
   var pieces = List<Piece>()

@@ -81,7 +81,7 @@ fn Wall.check_face(self, scan: Scan, criteria: Criteria, near: F64, designed: F6
   judge(seen, if is_regular { @measure(plane, designed) } else { none }, criteria)
 }
 
-// Returns the nearly parallel planes whose middles are within reach, cut to the wall's outline.
+// Returns the roughly parallel planes whose middles are within reach, cut to the wall's outline.
 fn Wall.pieces_near(self, scan: Scan, near: F64, reach: F64) -> List<Piece> {
   (forward, leftward, length) = (@forward(), @leftward(), @length())
   var pieces = scan.select(

@@ -79,6 +79,12 @@ test "a wall with a step, or behind a large upright sheet, is irregular" {
   expect verdict_on(lower + upper) == :unmeasured(:irregular)
 }
 
+test "a top that's bent too sharply to pass for a wall still counts against it" {
+  lower = panel(north * 0.1, east * 3.0, up * 2.5)
+  upper = panel(vec3(0.0, 0.1, 2.5), east * 3.0, up * 0.5 + north * 0.15)
+  expect verdict_on(lower + upper, each(0..3)) == :unmeasured(:irregular)
+}
+
 test "a wall's lean isn't hidden by the plumb wall that it continues" {
   tilt = each(0.009, 0.012, 0.02)
   neighbor = panel(vec3(3.0, 0.1, 0.0), east * 6.0, up * 3.0)
