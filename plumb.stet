@@ -3,6 +3,7 @@
 
 import parallel
 import ./src/columns { Column }
+import ./src/extraction { unlabeled }
 import ./src/labeling { Surface, find_surfaces }
 import ./src/scan { Scan }
 import ./src/search { Search }
@@ -61,6 +62,37 @@ export fn check_floor(
   settings: Settings,
   edit labels: [i32],
 ) -> Report fails Problem uses nothing {
+  // A label names at most one surface, and the point lies on it.
+  claim if succeeds {
+    every i, label in labels {
+      label == unlabeled
+        or (0 <= label < result.surfaces.size
+          and result.surfaces[label].shape.distance(points[i]) <= settings.search.max_distance)
+    }
+  }
+
+  // The counts match the labels.
+  claim if succeeds {
+    every k, surface in result.surfaces { surface.point_count == labels.count(label => label == k) }
+  }
+
+  // Each member has a finding, whose verdict follows from its numbers.
+  claim if succeeds {
+    result.findings.size == design.size
+      and every finding in result.findings { finding.follows(settings.criteria) }
+  }
+
+  // Whatever the criteria, nothing is signed off without a scan of it.
+  claim if succeeds {
+    every finding in result.findings {
+      if finding.verdict is :passed(_) { finding.seen.height > 0.0 and finding.seen.girth > 0.0 }
+    }
+  }
+
+  // Only bad input is refused, and then the labels are left alone.
+  claim fails == (labels.size != points.size or find_problem(points, design, settings) is not none)
+  claim if fails { labels == old labels }
+
   if labels.size != points.size { fail :wrong_label_count }
   if find_problem(points, design, settings) is some(problem) { fail problem }
 
@@ -96,6 +128,8 @@ fn Member.is_valid(self, search: Search) -> Bool {
 }
 
 fn Member.check(self, scan: Scan, criteria: Criteria) -> Finding {
+  claim if criteria.is_valid() { result.follows(criteria) }
+
   match self {
     :column(column) => column.check(scan, criteria)
     :wall(wall) => wall.check(scan, criteria)

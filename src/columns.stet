@@ -22,6 +22,8 @@ pub fn Column.is_valid(self, search: Search) -> Bool {
 const radius_tolerance = 0.1
 
 pub fn Column.check(self, scan: Scan, criteria: Criteria) -> Finding {
+  claim if criteria.is_valid() { result.follows(criteria) }
+
   // No two things of this size fit in one place, so every piece that matches is part of the column.
   // Fitting only those that agree would pass a column whose top has slipped.
   pieces = scan.select(shape => @could_be(shape), point => @bottom <= point.z <= @top)

@@ -15,9 +15,21 @@ pub data Surface {
   point_count: Size,
 }
 
+// Whether a label is `unlabeled`, or names a shape that the point lies on.
+pub spec fn is_true_label(label: Int, point: Point, shapes: [Shape], max_distance: F64) -> Bool {
+  label == unlabeled or (0 <= label < shapes.size and shapes[label].distance(point) <= max_distance)
+}
+
 // Sets each point's label to the index of its surface in the result, or to `unlabeled`.
 pub fn find_surfaces(points: [Point], search: Search, edit labels: [i32]) -> List<Surface> {
   require labels.size == points.size
+
+  claim every k, surface in result { surface.point_count == labels.count(label => label == k) }
+  claim every i, label in labels {
+    label == unlabeled
+      or (0 <= label < result.size
+        and result[label].shape.distance(points[i]) <= search.max_distance)
+  }
 
   cloud = Cloud.new(points, search.resolution)
   rough = extract(cloud, search)
@@ -31,6 +43,8 @@ pub fn find_surfaces(points: [Point], search: Search, edit labels: [i32]) -> Lis
 
 fn label(points: [Point], cloud: Cloud, found: Extraction, max_distance: F64, edit labels: [i32]) {
   require labels.size == points.size
+
+  claim every i, label in labels { is_true_label(label, points[i], found.shapes, max_distance) }
 
   labels.parallel_each((i, edit label) => {
     label = nearest_shape(cloud, found, cloud.grid.sample_of[i], points[i], max_distance)
@@ -46,9 +60,15 @@ fn nearest_shape(
   point: Point,
   max_distance: F64,
 ) -> i32 {
+  claim is_true_label(result, point, found.shapes, max_distance)
+
   links = cloud.nodes[sample].links()
   var nearest = unlabeled, nearest_distance = max_distance
   for i in 0..links.size + 1 {
+    invariant nearest_distance <= max_distance
+      or nearest == unlabeled and identical(nearest_distance, max_distance)
+    invariant is_true_label(nearest, point, found.shapes, max_distance)
+
     owner = found.owners[if i == 0 { sample } else { links[i - 1] }]
     if owner == unlabeled or owner == nearest { continue }
 
@@ -88,8 +108,19 @@ pub fn group(points: [Point], labels: [i32], surface_count: Size) -> List<List<P
 }
 
 fn tally(shapes: [Shape], labels: [i32]) -> List<Surface> {
+  claim result.size == shapes.size
+  claim every k, surface in result {
+    identical(surface.shape, shapes[k]) and surface.point_count == labels.count(label => label == k)
+  }
+
   var surfaces = shapes.map(shape => Surface { shape, point_count: 0 })
-  for label in labels {
+  for at, label in labels {
+    invariant surfaces.size == shapes.size
+    invariant every k, surface in surfaces {
+      identical(surface.shape, shapes[k])
+        and surface.point_count == labels[..at].count(seen => seen == k)
+    }
+
     if label != unlabeled { surfaces[label].point_count += 1 }
   }
 

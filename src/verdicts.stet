@@ -55,8 +55,25 @@ pub data Finding { verdict: Verdict, seen: Coverage }
 
 pub const not_found = Finding { verdict: :unmeasured(:not_found), seen: Coverage {} }
 
+// Whether a finding is one that these criteria allow.
+pub spec fn Finding.follows(self, criteria: Criteria) -> Bool {
+  is_seen = @seen.height >= criteria.min_height_seen and @seen.girth >= criteria.min_girth_seen
+  match @verdict {
+    :passed(measured) => is_seen and measured.is_within(criteria)
+    :failed(measured) => is_seen and not measured.is_within(criteria)
+    :unmeasured(:irregular) => is_seen
+    :unmeasured(_) => not is_seen
+  }
+}
+
+spec fn Measurement.is_within(self, criteria: Criteria) -> Bool {
+  @lean.amount <= criteria.max_lean and @offset.amount <= criteria.max_offset
+}
+
 // `measurement` is none if the member is irregular. Each test is written so that NaN doesn't pass.
 pub fn judge(seen: Coverage, measurement: Measurement?, criteria: Criteria) -> Finding {
+  claim result.follows(criteria)
+
   Finding { verdict: verdict(seen, measurement, criteria), seen }
 }
 

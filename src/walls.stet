@@ -24,6 +24,8 @@ fn Wall.leftward(self) -> PlanPoint { @forward().perpendicular() }
 
 // Returns the finding of the face that stands worse, or if neither was measured, was seen better.
 pub fn Wall.check(self, scan: Scan, criteria: Criteria) -> Finding {
+  claim if criteria.is_valid() { result.follows(criteria) }
+
   half = @thickness / 2.0
   left = @check_face(scan, criteria, near: half, designed: half)
   right = @check_face(scan, criteria, near: -half, designed: -half)
@@ -62,6 +64,8 @@ const max_stray_share = 0.1
 // Looks for a face at `near`, and compares it with one at `designed`. Both are distances to the
 // left of the center line.
 fn Wall.check_face(self, scan: Scan, criteria: Criteria, near: F64, designed: F64) -> Finding {
+  claim if criteria.is_valid() { result.follows(criteria) }
+
   reach = min(@thickness / 2.0, max(usual_reach, 2.0 * criteria.max_offset))
   pieces = @pieces_near(scan, near, reach)
   if pieces.is_empty() { return not_found }
