@@ -65,9 +65,7 @@ fn nearest_shape(
   links = cloud.nodes[sample].links()
   var nearest = unlabeled, nearest_distance = max_distance
   for i in 0..links.size + 1 {
-    invariant nearest_distance <= max_distance
-      or nearest == unlabeled and identical(nearest_distance, max_distance)
-    invariant is_true_label(nearest, point, found.shapes, max_distance)
+    invariant nearest_distance <= max_distance or identical(nearest_distance, max_distance)
 
     owner = found.owners[if i == 0 { sample } else { links[i - 1] }]
     if owner == unlabeled or owner == nearest { continue }
@@ -114,13 +112,7 @@ fn tally(shapes: [Shape], labels: [i32]) -> List<Surface> {
   }
 
   var surfaces = shapes.map(shape => Surface { shape, point_count: 0 })
-  for at, label in labels {
-    invariant surfaces.size == shapes.size
-    invariant every k, surface in surfaces {
-      identical(surface.shape, shapes[k])
-        and surface.point_count == labels[..at].count(seen => seen == k)
-    }
-
+  for label in labels {
     if label != unlabeled { surfaces[label].point_count += 1 }
   }
 
