@@ -1,4 +1,3 @@
-import arrays
 import vectors { vec2, vec3 }
 import ./src/scenes { dust, east, noisy, north, origin, panel, scaffold, shaft, up }
 
@@ -139,7 +138,7 @@ fn extreme(pick: u8) -> F64 { [1e-300, 1e-6, 0.01, 0.025, 0.15, 1.0, 2.0, 1e9][p
 
 test "no settings or design make it panic" (picks: [u8; 9]) {
   [resolution, max_distance, radius, share, tolerance, length, thickness, height, scale] =
-    arrays.map(picks, extreme)
+    picks.map(extreme) else panic("there are nine")
   settings = Settings {
     search: Search { resolution, max_distance, min_radius: 1e-300, max_radius: 1e300 },
     criteria: Criteria { max_offset: tolerance, min_girth_seen: min(share, 1.0) },

@@ -1,6 +1,5 @@
 // Principal component analysis: the directions in which some points spread the most and the least.
 
-import arrays
 import vectors { vec3 }
 import ./shapes { Plane, Point }
 
@@ -49,17 +48,17 @@ pub fn Spread.of(points: [Point]) -> Spread {
   var order = [0, 1, 2]
   order.sort_by(i => scatter[i][i])
 
-  // Rounding can leave a variance just under zero.
-  deviations = arrays.map(order, i => (max(scatter[i][i], 0.0) / F64(points.size)).sqrt())
-
   Spread {
     center,
     normal: directions[order[0]],
-    thickness: deviations[0],
-    width: deviations[1],
-    length: deviations[2],
+    thickness: deviation(scatter[order[0]][order[0]], points.size),
+    width: deviation(scatter[order[1]][order[1]], points.size),
+    length: deviation(scatter[order[2]][order[2]], points.size),
   }
 }
+
+// Rounding can leave a sum of squares just under zero.
+fn deviation(squares: F64, count: Int) -> F64 { (max(squares, 0.0) / F64(count)).sqrt() }
 
 // Returns the plane of least squares, or none if the points are all in a line.
 pub fn Spread.plane(self) -> Plane? {

@@ -1,6 +1,5 @@
 // Measures a straight wall against its design, from either or both of its faces.
 
-import arrays
 import ./coverage { Sheet, Spot, coverage }
 import ./scan { Piece, Scan, min_alignment_cosine }
 import ./shapes { PlanPoint, Plane, Point, Shape, is_coordinate }
@@ -121,9 +120,8 @@ fn largest_flat_part(scan: Scan, take pieces: List<Piece>) -> List<Point> {
 fn Wall.measure(self, plane: Plane, designed: F64) -> Measurement {
   leftward = @leftward()
   facing = plane.normal.xy().dot(leftward)
-  [at_start, at_end] = arrays.map([@start, @end], end => {
-    (plane.center - Point.of(end, @bottom)).dot(plane.normal) / facing - designed
-  })
+  at_start = (plane.center - Point.of(@start, @bottom)).dot(plane.normal) / facing - designed
+  at_end = (plane.center - Point.of(@end, @bottom)).dot(plane.normal) / facing - designed
 
   Measurement {
     lean: Deviation.of(leftward * (-plane.normal.z / facing)),
