@@ -72,3 +72,21 @@ test "scaffolding, a pipe, a neighbor or a raking prop isn't taken for the colum
 
   expect verdict_on(other) == :unmeasured(:not_found)
 }
+
+type Percent = Int where 10 <= it <= 100
+
+// The limits are 60% of the height and a third of the circumference. Within 1% of either, noise
+// may decide.
+test "a perfect column passes just when enough of it was really seen" (
+  height: Percent,
+  turn: Percent,
+  from: u8,
+  seed: u8,
+) {
+  start = F64(from) / 256.0
+  rise = 3.0 * F64(height) / 100.0
+  points = shaft(up * (3.0 - rise) * start, up * rise, 0.25, F64(turn) / 100.0, start)
+  verdict = verdict_on(points, seed)
+  if height < 60 or turn < 33 { expect verdict is :unmeasured(_) }
+  if height > 60 and turn > 34 { expect verdict is :passed(_) }
+}
