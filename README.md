@@ -1,3 +1,112 @@
 # plumb
 
-Checks a floor's columns and walls for plumb, from a laser scan. A C++ program calls it.
+Checks a floor's columns and walls for plumb, from a laser scan. It's a library for a C++ program,
+which keeps the scanner's files and the sign-off.
+
+You pass it points and the designed members. It finds the planes and cylinders among the
+scaffolding by seeded random sampling, refines them by least squares, and labels each point in your
+array. Then it reports each member as **passed** or **failed**, with its lean and offset, or as
+**unmeasured**, with the reason. Lengths are in meters, and z points up.
+
+## Build it and try it
+
+    stet build --lib c plumb.stet -o dist/c    # To ship it, write release in place of build.
+    hosts/cpp/build.sh
+    dist/make_demo dist/design.txt dist/scan.xyz
+    dist/site dist/design.txt dist/scan.xyz
+
+The demo is one propped bay, scanned from one position:
+
+    972596 points, 62 surfaces, 106163 points of clutter
+    member   height  girth  verdict  lean           offset
+    C1           0%    23%  UNMEASURED: too little circumference seen
+    C2          93%    39%  FAILED   2.53 mm/m S    21.0 mm SW
+    C3          84%    38%  passed   2.29 mm/m NW   14.5 mm W
+    C4           0%    31%  UNMEASURED: too little circumference seen
+    W1          99%    89%  FAILED   1.85 mm/m N    26.5 mm N
+    W2          95%    95%  passed   0.69 mm/m E     3.0 mm W
+
+`height` and `girth` say how much was seen. The girth is a column's circumference or a wall's
+length, and only the levels with enough of it count toward the height.
+
+## Call it
+
+```cpp
+#include <cstdio>
+
+#include "plumb.hpp"
+
+int main() {
+  std::vector<plumb::Point> points;
+  for (plumb::Point p; std::scanf("%lf %lf %lf", &p.x, &p.y, &p.z) == 3;) points.push_back(p);
+
+  std::vector<plumb_Member> design = {
+      plumb::column({.center = {6, 0}, .radius = 0.3, .bottom = 0, .top = 3.2}),
+      plumb::wall({.start = {0, -1.5}, .end = {6, -1.5}, .thickness = 0.25, .bottom = 0, .top = 3.2}),
+  };
+
+  plumb_Settings settings = plumb_default_settings();
+  settings.search.seed = 42;
+
+  // Each label becomes an index into report.surfaces, or plumb_unlabeled. Bad input throws.
+  std::vector<int32_t> labels(points.size());
+  plumb::Report report = plumb::check_floor(points, design, settings, labels);
+
+  for (const plumb_Finding &finding : report.findings) {
+    if (finding.verdict.kind == plumb_Verdict_passed) {
+      std::printf("passed, leaning %.1f mm/m\n", finding.verdict.passed.lean.amount * 1000);
+    } else {
+      std::puts("not passed");
+    }
+  }
+}
+```
+
+Save that as dist/example.cpp, and then:
+
+    c++ -std=c++20 -Ihosts/cpp -Idist/c dist/example.cpp dist/plumb_rt.o dist/plumb_try.o dist/c/libplumb.a -pthread -o dist/example
+    dist/example < dist/scan.xyz
+
+dist/c/plumb.h documents every type. Start from the default settings, and set the criteria from
+your project's specification.
+
+| Setting | Default | Meaning |
+|-|-|-|
+| `criteria.max_lean` | 0.0025 | The most lean that passes, which is 1 in 400 |
+| `criteria.max_offset` | 0.025 | How far the foot may be from the design |
+| `criteria.min_height_seen` | 0.6 | With less of its height seen, a member is unmeasured |
+| `criteria.min_girth_seen` | 1/3 | The same, for its circumference or length |
+| `search.seed` | 0 | The same scan, settings and seed give the same labels |
+| `search.resolution` | 0.025 | The scan is thinned to this for the search. Raise it if points are over twice as far apart |
+| `search.max_distance` | 0.01 | How far a point may be from its surface. Allow three times the scanner's noise |
+| `search.min_radius`, `max_radius` | 0.06, 2 | The cylinders to look for |
+
+It uses every core, and may be called from several threads. On four cores, 47 million points of a
+floor that's 36 m square took about 20 seconds, in a process of 4 GB.
+
+## What's proved
+
+For every call of `check_floor` that returns:
+
+- Each label is `unlabeled` or names one reported surface, and the point is within `max_distance`
+  of that surface. The distance formula is only tested.
+- Each surface's point count is exactly the number of points with its label.
+- There are as many findings as members. One whose reported coverage is under either minimum is
+  unmeasured. A passed one has its reported lean and offset within tolerance, and a failed one
+  doesn't. Working out the coverage, lean and offset is only tested.
+- A refused call leaves the labels as they were.
+
+## What's only tested
+
+- That the surfaces are found, that scaffold tubes aren't, and that the right surfaces are matched
+  to each member. On ray-cast scans with 2 mm of noise, leans are within 0.2 mm/m of the truth and
+  offsets within 1 mm. **It hasn't been tried on a real scanner's data.**
+- That the same seed gives the same labels, whatever the array held and on any number of threads.
+  The compiler does check that the call reads no clock, file or outside random source.
+- Which input is refused, and the C++ in hosts/cpp/.
+
+Indexes and sums that aren't proved are checked at run time. If one fails, or memory runs out,
+`plumb::check_floor` throws. NOTES.md says what a scan can't show, and should be read before anyone
+relies on a pass.
+
+test/hosts.sh runs the C++ tests, and slow/whole_floor.sh runs the largest.
