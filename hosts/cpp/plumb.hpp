@@ -42,7 +42,8 @@ inline Report check_floor(const std::vector<Point> &points, const std::vector<pl
   } heap{};
 
   auto require = [](plumb_TryStatus status) {
-    if (status != plumb_RETURNED) throw std::runtime_error(plumb_stopped());
+    if (status == plumb_OUT_OF_MEMORY) throw std::runtime_error("plumb ran out of memory");
+    if (status != plumb_RETURNED) throw std::runtime_error(std::string("plumb stopped: ") + plumb_stopped());
   };
 
   plumb_ReportOrProblem result;
