@@ -5,29 +5,16 @@
 #include <cstdlib>
 #include <future>
 
+#include "expect.hpp"
 #include "floor.hpp"
-
-#define EXPECT(condition)                                                        \
-  do {                                                                           \
-    if (!(condition)) {                                                          \
-      std::fprintf(stderr, "%s:%d: failed: %s\n", __FILE__, __LINE__, #condition); \
-      std::exit(1);                                                              \
-    }                                                                            \
-  } while (false)
 
 using plumb::Point;
 using scanner::dot;
-
-static double length(Point vector) { return std::sqrt(dot(vector, vector)); }
 
 static double distance(const plumb_Shape &shape, Point point) {
   if (shape.kind == plumb_Shape_plane) return std::abs(dot(point - shape.plane.center, shape.plane.normal));
   const plumb_Cylinder &cylinder = shape.cylinder;
   return std::abs(length(scanner::cross(point - cylinder.center, cylinder.axis)) - cylinder.radius);
-}
-
-static double error(plumb_Deviation measured, Point truth) {
-  return length(Point{measured.toward.x, measured.toward.y, 0} * measured.amount - truth);
 }
 
 static void expect_true_labels(const std::vector<Point> &points, const std::vector<int32_t> &labels,

@@ -1,0 +1,22 @@
+// What the test programs share.
+#pragma once
+
+#include <cstdio>
+#include <cstdlib>
+
+#include "scanner.hpp"
+
+#define EXPECT(condition)                                                        \
+  do {                                                                           \
+    if (!(condition)) {                                                          \
+      std::fprintf(stderr, "%s:%d: failed: %s\n", __FILE__, __LINE__, #condition); \
+      std::exit(1);                                                              \
+    }                                                                            \
+  } while (false)
+
+inline double length(plumb::Point vector) { return std::sqrt(scanner::dot(vector, vector)); }
+
+// How far a measured lean or offset is from the true one.
+inline double error(plumb_Deviation measured, plumb::Point truth) {
+  return length(plumb::Point{measured.toward.x, measured.toward.y, 0} * measured.amount - truth);
+}
