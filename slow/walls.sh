@@ -1,6 +1,6 @@
 #!/bin/sh
-# Runs the tests of walls with more seeds than the gate does. It needs about a minute.
+# Runs the tests of walls with more seeds and draws than the gate does. It needs seven minutes.
 # Run test/hosts.sh first, in the project's folder, to build the tests.
 set -e
 
-dist/wall_tests 4
+dist/wall_tests 4 150

@@ -6,7 +6,7 @@ stet build --lib c plumb.stet -o dist/c
 hosts/cpp/build.sh
 
 dist/tests 2 1200 3
-dist/wall_tests 1
+dist/wall_tests 1 8
 
 # Runs the site program, and expects an exit code and a line that matches a pattern.
 expect_site() {

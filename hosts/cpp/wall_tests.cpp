@@ -1,5 +1,5 @@
 // Tests the built library on simulated scans of a 12 m wall that was cast in several pours. Its
-// argument is the number of seeds to try.
+// arguments are the number of seeds for the known walls, and the number of each kind to draw.
 #include <string>
 
 #include "expect.hpp"
@@ -112,8 +112,80 @@ static void test_known_walls(unsigned seed) {
   check_each("a sheet is close", pour(0, 12) + sheet(9, 10.2, 0.03), {{close}}, passed(0, 0));
 }
 
+struct Dice {
+  std::mt19937 random;
+
+  double between(double low, double high) { return std::uniform_real_distribution<double>(low, high)(random); }
+  bool toss() { return random() % 2; }
+  double either_way(double low, double high) { return toss() ? between(low, high) : -between(low, high); }
+
+  // Half of them are close to one end of the wall, which leaves the other end thinly scanned.
+  Point station(double side) {
+    if (toss()) return {between(0, wall_length), side * between(1, 3.8), 0};
+    return {toss() ? between(0, 2) : between(10, 12), side * between(1, 1.5), 0};
+  }
+};
+
+// Any 2 m or more that's out, on both faces or just one, fails the wall by its own figures.
+static void test_a_stretch_that_is_out_fails(unsigned seed) {
+  Dice dice{std::mt19937(seed)};
+  double size = dice.toss() ? 2 : dice.between(2, 8);
+  double from = std::clamp(dice.between(-2, 14 - size), 0.0, wall_length - size), to = from + size;
+
+  double lean = dice.between(-0.002, 0.002), offset = dice.between(-0.02, 0.02);
+  Solids solids;
+  if (from > 0) solids = solids + pour(0, from, lean, offset);
+  if (to < wall_length) solids = solids + pour(to, wall_length, lean, offset);
+
+  // The first station sees the face that's out. The other face may be in line with the rest.
+  double side = dice.toss() ? 1 : -1;
+  std::vector<Point> stations{dice.station(side)};
+  if (dice.toss()) stations.push_back(dice.station(-side));
+  Solids rest = pour(from, to, lean, offset);
+
+  if (dice.toss()) {
+    lean = dice.either_way(0.0028, 0.012);
+  } else {
+    offset = dice.either_way(0.027, 0.06);
+  }
+
+  Solids out = pour(from, to, lean, offset);
+  size_t other_face = side > 0 ? 0 : 1;
+  if (dice.toss()) out[other_face] = rest[other_face];
+
+  check("out from " + std::to_string(from) + " to " + std::to_string(to), solids + out, stations, seed,
+        failed(lean, offset));
+}
+
+// A flat wall is judged by how it stands, however near that is to the tolerance.
+static void test_a_flat_wall_keeps_its_verdict(unsigned seed) {
+  Dice dice{std::mt19937(seed)};
+  double lean = dice.toss() ? dice.between(-0.0024, 0.0024) : dice.either_way(0.0024, 0.00247);
+  double offset = dice.toss() ? dice.between(-0.024, 0.024) : dice.either_way(0.024, 0.0248);
+  Answer answer = passed(lean, offset);
+  if (dice.toss()) {
+    lean = answer.lean = dice.either_way(0.00253, 0.004);
+    answer.kind = plumb_Verdict_failed;
+  }
+
+  // There may be a sheet close to it, though not so near the scanner as to hide much of the scan.
+  Solids solids = pour(0, wall_length, lean, offset);
+  std::vector<Point> stations{dice.station(1)};
+  double size = dice.between(0.5, 1.6), from = dice.between(0, wall_length - size);
+  double clearance = offset + std::max(lean * height, 0.0) + dice.between(0, 0.05);
+  if (std::abs(from + size / 2 - stations[0].x) > 5) solids = solids + sheet(from, from + size, clearance);
+  if (dice.toss()) stations.push_back(dice.station(-1));
+
+  check("flat", solids, stations, seed, answer);
+}
+
 int main(int argc, char **argv) {
-  EXPECT(argc == 2);
+  EXPECT(argc == 3);
   for (int seed = 0; seed < std::atoi(argv[1]); seed++) test_known_walls(seed);
+  for (int seed = 0; seed < std::atoi(argv[2]); seed++) {
+    test_a_stretch_that_is_out_fails(seed);
+    test_a_flat_wall_keeps_its_verdict(seed);
+  }
+
   EXPECT(wrong_count == 0);
 }
