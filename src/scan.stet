@@ -1,17 +1,24 @@
 // A labeled scan, in the form that members are measured from.
 
+import ./extraction { unlabeled }
 import ./grid { cells_per_side }
 import ./labeling { Surface, group }
 import ./search { Search }
-import ./shapes { Point, Shape }
+import ./shapes { PlanPoint, Point, Shape }
 
 // A surface and some or all of its points.
 pub data Piece { shape: Shape, points: List<Point> }
 
-pub data Scan { pieces: List<Piece>, search: Search }
+// `clutter` has the points that are on no surface.
+pub data Scan { pieces: List<Piece>, clutter: List<Point>, search: Search }
 
 // A surface that's over 30 degrees from how a member should stand is something else, like a prop.
 pub const min_alignment_cosine = 0.866
+
+// Whether it's a plane that faces roughly this way, or the opposite way.
+pub fn is_facing(shape: Shape, direction: PlanPoint) -> Bool {
+  shape is :plane(plane) and plane.normal.xy().dot(direction).abs() >= min_alignment_cosine
+}
 
 pub fn Scan.new(points: [Point], labels: [i32], surfaces: [Surface], search: Search) -> Scan {
   var pieces = List<Piece>()
@@ -19,7 +26,12 @@ pub fn Scan.new(points: [Point], labels: [i32], surfaces: [Surface], search: Sea
     pieces.push(Piece { shape: surfaces[i].shape, points: own })
   }
 
-  Scan { pieces, search }
+  var clutter = List<Point>()
+  for i, label in labels {
+    if label == unlabeled { clutter.push(points[i]) }
+  }
+
+  Scan { pieces, clutter, search }
 }
 
 // Returns the parts of the wanted surfaces that are inside a member's bounds, leaving out any that

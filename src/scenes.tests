@@ -87,6 +87,11 @@ pub fn scanned(exact: [Point], seed: Int = 1) -> Scan {
   Scan.new(points, labels, surfaces, search)
 }
 
+// Adds noise to the points, and leaves them all on no surface.
+pub fn as_clutter(exact: [Point]) -> Scan {
+  Scan { pieces: [], clutter: noisy(exact), search: Search {} }
+}
+
 // Returns how far a measured lean or offset is from the true one.
 pub fn error_of(measured: Deviation, truth: PlanPoint) -> F64 {
   (measured.toward * measured.amount - truth).length()

@@ -1,7 +1,7 @@
 // Measures a straight wall against its design, from either or both of its faces.
 
 import ./coverage { Sheet, Spot, coverage }
-import ./scan { Piece, Scan, min_alignment_cosine }
+import ./scan { Piece, Scan, is_facing }
 import ./shapes { PlanPoint, Plane, Point, Shape, is_coordinate }
 import ./spread { Spread, centroid }
 import ./verdicts { Criteria, Deviation, Finding, Measurement, judge, not_found }
@@ -88,8 +88,7 @@ fn Wall.check_face(self, scan: Scan, criteria: Criteria, near: F64, designed: F6
 fn Wall.pieces_near(self, scan: Scan, near: F64, reach: F64) -> List<Piece> {
   (forward, leftward, length) = (@forward(), @leftward(), @length())
   var pieces = scan.select(
-    shape => shape is :plane(plane)
-      and plane.normal.xy().dot(leftward).abs() >= min_alignment_cosine,
+    shape => is_facing(shape, leftward),
     point => @bottom <= point.z <= @top and 0.0 <= (point.xy() - @start).dot(forward) <= length,
   )
 

@@ -1,0 +1,134 @@
+// Cuts what's near a wall's face into narrow upright strips, and thins each one, so that the far
+// end of a wall has as much say as the end beside the scanner.
+
+import random
+import vectors { vec3 }
+import ./scan { Scan, is_facing, min_alignment_cosine }
+import ./shapes { PlanPoint, Plane, Point }
+
+// The space in which a face is looked for, which is `reach` to either side of where it's designed.
+// `corner` is the foot of the face's start.
+pub data Zone { corner: Point, forward: PlanPoint, length: F64, height: F64, reach: F64 }
+
+// Returns a vector as its parts along the face, to its left and up it.
+pub fn Zone.turn(self, vector: Point) -> Point {
+  vec3(vector.xy().dot(@forward), vector.xy().dot(@forward.perpendicular()), vector.z)
+}
+
+pub fn Zone.relative(self, point: Point) -> Point { @turn(point - @corner) }
+
+// It leaves out this margin at the foot and the head, where the floor and the ceiling are.
+fn Zone.holds(self, point: Point, margin: F64) -> Bool {
+  at = @relative(point)
+  0.0 <= at.x <= @length and at.y.abs() < @reach and margin < at.z < @height - margin
+}
+
+const strips_per_meter = 20.0
+
+pub fn strip_at(along: F64) -> Int { whole_part(along * strips_per_meter) }
+
+// Returns which of this many levels a relative point is at.
+pub fn Zone.level_of(self, point: Point, levels: Int) -> Int {
+  whole_part(point.z / @height * F64(levels))
+}
+
+fn whole_part(value: F64) -> Int { value.floor().to_int() else panic("a zone's size is finite") }
+
+// What lies on one upright line in a strip of the face, relative to the zone. A sheet and the wall
+// above it are two Strips with one number.
+pub data Strip {
+  // Its place along the face, counted in strips.
+  number: Int,
+
+  // The line, as a plane that runs along the face.
+  profile: Plane,
+  points: List<Point>,
+
+  // It's false if it's only a few short pieces, as where tubes cross the strip.
+  is_solid: Bool,
+}
+
+// Returns how far it is from a plane, as a root mean square that leaves out its points' noise.
+pub fn Strip.distance_from(self, plane: Plane) -> F64 {
+  squares = @points.sum(point => plane.distance(point).powi(2) - @profile.distance(point).powi(2))
+  (max(squares, 0.0) / F64(@points.size)).sqrt()
+}
+
+// Returns the strips in order of their numbers. Clutter is looked at too, since the search finds no
+// surface where the scan's lines are far apart.
+pub fn Zone.strips(self, scan: Scan) -> List<Strip> {
+  max_distance = scan.search.max_distance
+  pieces = scan.select(
+    shape => is_facing(shape, @forward.perpendicular()),
+    point => @holds(point, max_distance),
+  )
+  clutter = scan.clutter.filter(point => @holds(point, max_distance))
+
+  var samples = @thin(pieces.flat_map(piece => piece.points) + clutter, scan.search.seed)
+  samples.sort_by(point => (strip_at(point.x), point.z))
+  samples.chunks_by(point => strip_at(point.x)).flat_map(column => @layers(scan, column))
+}
+
+const cells_per_strip = 128
+
+// Keeps one point of each cell at random, and makes it relative. The first in the scan's order is
+// often one that noise moved into the cell, and those add up to a false lean.
+fn Zone.thin(self, take points: List<Point>, seed: u64) -> List<Point> {
+  var rng = random.new(seed)
+  rng.shuffle(edit points)
+
+  var samples = List<Point>(), filled = Set<(Int, Int)>()
+  for point in points {
+    at = @relative(point)
+    if filled.add((strip_at(at.x), @level_of(at, cells_per_strip))) { samples.push(at) }
+  }
+
+  samples
+}
+
+// A line with fewer points, or less of its strip's, is dust or the tubes that cross the strip.
+const min_points = 3
+const min_layer_share = 0.1
+
+// Sorts the points of one strip, which are in order of height, onto lines.
+fn Zone.layers(self, scan: Scan, column: [Point]) -> List<Strip> {
+  max_distance = scan.search.max_distance
+  min_run = max(scan.max_gap(), 4.0 * @height / F64(cells_per_strip))
+
+  var strips = List<Strip>(), rest = copy column
+  while best_profile(rest, max_distance / 2.0) is some(profile) {
+    points = rest.filter(point => profile.distance(point) <= max_distance)
+    if points.size < min_points or F64(points.size) < min_layer_share * F64(column.size) { break }
+
+    rest.retain(point => profile.distance(point) > max_distance)
+    is_solid = has_run(points, min_run)
+    strips.push(Strip { number: strip_at(points[0].x), profile, points, is_solid })
+  }
+
+  strips
+}
+
+// Whether points that are in order of height rise this far without a gap that's as large.
+fn has_run(points: [Point], height: F64) -> Bool {
+  var foot = points[0].z
+  for i in 1..points.size {
+    if points[i].z - points[i - 1].z > height { foot = points[i].z }
+    if points[i].z - foot >= height { return true }
+  }
+
+  false
+}
+
+// Tries the line through each point and the one that's a third of the points above it, and returns
+// the one that fits best. Points that are further than `band` from it all count the same.
+fn best_profile(points: [Point], band: F64) -> Plane? {
+  step = points.size.ceil_div(3)
+  var lines = List<Plane>()
+  for i in step..points.size {
+    rise = points[i] - points[i - step]
+    normal = vec3(0.0, rise.z, -rise.y).normalize() else continue
+    if normal.y >= min_alignment_cosine { lines.push(Plane { center: points[i], normal }) }
+  }
+
+  try lines.min_by(line => points.sum(point => min(line.distance(point), band).powi(2)))
+}
