@@ -66,7 +66,7 @@ pub spec fn Finding.follows(self, criteria: Criteria) -> Bool {
   }
 }
 
-spec fn Measurement.is_within(self, criteria: Criteria) -> Bool {
+pub spec fn Measurement.is_within(self, criteria: Criteria) -> Bool {
   @lean.amount <= criteria.max_lean and @offset.amount <= criteria.max_offset
 }
 
@@ -84,7 +84,11 @@ fn verdict(seen: Coverage, measurement: Measurement?, criteria: Criteria) -> Ver
   if not has_height { return :unmeasured(:too_little_height) }
 
   measured = measurement else return :unmeasured(:irregular)
-  is_plumb = measured.lean.amount <= criteria.max_lean
-  is_in_place = measured.offset.amount <= criteria.max_offset
-  if is_plumb and is_in_place { :passed(measured) } else { :failed(measured) }
+  if measured.passes(criteria) { :passed(measured) } else { :failed(measured) }
+}
+
+pub fn Measurement.passes(self, criteria: Criteria) -> Bool {
+  is_plumb = @lean.amount <= criteria.max_lean
+  is_in_place = @offset.amount <= criteria.max_offset
+  is_plumb and is_in_place
 }

@@ -1,0 +1,229 @@
+// Measures each stretch of a wall's face by itself. One plane for the whole face follows the part
+// that's nearest the scanner, where most of the points are, and can miss the rest.
+
+import ./scan { Scan, min_alignment_cosine }
+import ./shapes { Plane, Point, Shape }
+import ./spread { Spread, centroid }
+import ./strips { Strip, Zone, strip_at }
+import ./verdicts { Criteria, Deviation, Measurement }
+
+// Anything shorter that's near a face may be a sheet or a prop. Anything this long counts as wall.
+const min_length = 2.0
+
+// Wherever a stretch starts, it has this many whole strips.
+const min_strips = strip_at(min_length) - 1
+
+pub data Stretch {
+  // It's none if the stretch is irregular.
+  measurement: Measurement?,
+
+  // Whether it lies on the whole face's plane, as nearly as its points can show.
+  is_on_whole: Bool,
+}
+
+data Face {
+  zone: Zone,
+  criteria: Criteria,
+
+  // The plane of the face as a whole. Like the strips, it's relative to the zone.
+  whole: Plane?,
+
+  // The widest gap in a row that isn't a shadow, in strips.
+  max_gap: Int,
+}
+
+// Returns the stretches that count: from each place, the shortest one that was seen well enough.
+pub fn find_stretches(scan: Scan, zone: Zone, whole: Plane?, criteria: Criteria) -> List<Stretch> {
+  if zone.length < min_length { return [] }
+
+  strips = zone.strips(scan)
+  face = Face {
+    zone,
+    criteria,
+    whole: whole.map(plane => Plane {
+      center: zone.relative(plane.center),
+      normal: zone.turn(plane.normal),
+    }),
+    max_gap: rows(zone, strips).map(max_gap).max() else usual_max_gap,
+  }
+
+  var stretches = List<Stretch>(), next_start = 0
+  for i, strip in strips {
+    for start in max(next_start, strip.number - min_strips + 1)..=strip.number {
+      (span, size) = face.shortest_seen(strips[i..], start) else continue
+      if face.assess(scan, span, size) is some(stretch) { stretches.push(stretch) }
+    }
+
+    next_start = strip.number + 1
+  }
+
+  stretches
+}
+
+// Returns the strips of the shortest stretch from `start` that was seen, and its length in strips.
+// One of over twice the least length can be cut up, and one of its parts is seen at least as well.
+fn Face.shortest_seen(self, strips: [Strip], start: Int) -> ([Strip], Int)? {
+  for size in min_strips..=min(strip_at(2.0 * min_length), strip_at(@zone.length) - start) {
+    span = strips[..strips.partition_point(strip => strip.number < start + size)]
+    if @is_seen(span, size) { return (span, size) }
+  }
+
+  none
+}
+
+// Returns none if the strips aren't one flat face, but what's out is shorter than a stretch.
+fn Face.assess(self, scan: Scan, span: [Strip], size: Int) -> Stretch? {
+  if @flat_stretch(scan, span, size) is some(stretch) { return stretch }
+  if @is_irregular(span) { Stretch { measurement: none, is_on_whole: false } } else { none }
+}
+
+// Whether none of it is sound wall, or at some level it's something else from end to end.
+fn Face.is_irregular(self, span: [Strip]) -> Bool {
+  solid = span.filter(strip => strip.is_solid)
+  sound = rows(@zone, solid.filter(strip => @is_sound(strip)))
+  unsound = rows(@zone, solid.filter(strip => not @is_sound(strip)))
+  if sound.all(row => row.is_empty()) { return not solid.is_empty() }
+
+  // At a slant, the scanner sees some of the wall behind the end of a hoarding.
+  for i, row in unsound {
+    if @is_long(row) and row.size > 2 * sound[i].size { return true }
+  }
+
+  false
+}
+
+// Props and boards may have this share of a flat stretch's points. With more of them left out, a
+// skewed plane would fit the two sides of a step.
+const max_dropped_share = 0.2
+
+// Drops the strip that's furthest out until the rest lie in one plane, and measures that. Returns
+// none if that drops a part of the wall itself, or something that's as long as a stretch.
+fn Face.flat_stretch(self, scan: Scan, span: [Strip], size: Int) -> Stretch? {
+  min_count = (1.0 - max_dropped_share) * F64(span.sum(strip => strip.points.size))
+  var kept = copy span, dropped = List<Strip>()
+  loop {
+    points = points_of(kept)
+    if F64(points.size) < min_count or not @is_seen(kept, size) { return none }
+
+    plane = try Spread.of(points).plane()
+    if plane.normal.y.abs() < min_alignment_cosine { return none }
+
+    furthest = try kept.find_max_by(strip => strip.distance_from(plane))
+    if kept[furthest].distance_from(plane) <= scan.search.max_distance / 4.0 {
+      return @measure(kept, plane)
+    }
+
+    strip = kept.remove(furthest)
+    if not strip.is_solid { continue }
+
+    // Noise alone can put a strip that has few points a little way out.
+    is_wall = @is_sound(strip) or @measure([strip], strip.profile).is_on_whole
+    if is_wall and not scan.is_close_fit(:plane(plane), strip.points) { return none }
+
+    dropped.insert(dropped.partition_point(other => other.number < strip.number), strip)
+    if rows(@zone, dropped).any(row => @is_long(row)) { return none }
+  }
+}
+
+fn points_of(strips: [Strip]) -> List<Point> { strips.flat_map(strip => strip.points) }
+
+// Whether it stands within tolerance.
+fn Face.is_sound(self, strip: Strip) -> Bool {
+  @measure([strip], strip.profile).measurement is some(measured) and measured.passes(@criteria)
+}
+
+// Noise alone lets points fit a plane of their own better than the true one. Their sum of squares
+// falls by this many times the noise's variance about once in a million times.
+const max_chance_gain = 30.0
+
+// A few points on the edge of a sheet can move a stretch's plane by this much, however low the
+// noise.
+const min_departure = 0.0002
+
+// The whole face's plane rests on more points, so it's used unless the strips clearly depart from
+// it. Otherwise, noise in one of many stretches would fail a flat wall that's just in tolerance.
+fn Face.measure(self, strips: [Strip], own: Plane) -> Stretch {
+  points = points_of(strips)
+  variance = Shape.plane(own).roughness(points).powi(2)
+  chance = variance * max_chance_gain / F64(points.size)
+  limit = (variance + max(chance, min_departure.powi(2))).sqrt()
+  if @whole is some(whole) and Shape.plane(whole).roughness(points) <= limit {
+    return Stretch { measurement: @stance(strips, whole), is_on_whole: true }
+  }
+
+  Stretch { measurement: @stance(strips, own), is_on_whole: false }
+}
+
+// The offset is the plane's, at its worse end. A plane that's fitted across a small step overshoots
+// it, so the offset is held to what some strip shows.
+fn Face.stance(self, strips: [Strip], plane: Plane) -> Measurement {
+  (skew, lean) = (-plane.normal.x / plane.normal.y, -plane.normal.z / plane.normal.y)
+  center = plane.center
+  middles = strips.map(strip => centroid(strip.points))
+  fitted = furthest_out(middles.map(at => center.y + skew * (at.x - center.x) - lean * center.z))
+  shown = furthest_out(middles.map(at => at.y - lean * at.z))
+
+  leftward = @zone.forward.perpendicular()
+  Measurement {
+    lean: Deviation.of(leftward * lean),
+    offset: Deviation.of(leftward * min(fitted.abs(), shown.abs()).copysign(fitted)),
+  }
+}
+
+fn furthest_out(offsets: [F64]) -> F64 {
+  offsets.max_by(offset => offset.abs()) else panic("a stretch has strips")
+}
+
+const row_count = 16
+
+// Returns, for each row from the foot up, the numbers of the strips that have points in it.
+fn rows(zone: Zone, strips: [Strip]) -> List<List<Int>> {
+  var numbers = List.filled(row_count, List<Int>())
+  for strip in strips {
+    for point in strip.points {
+      edit row = numbers[zone.level_of(point, row_count)]
+      if row.last() != strip.number { row.push(strip.number) }
+    }
+  }
+
+  numbers
+}
+
+// As for a whole member, a row counts toward the height only if enough of its length was seen.
+fn Face.is_seen(self, strips: [Strip], size: Int) -> Bool {
+  seen =
+    rows(@zone, strips).count(row => F64(@length_seen(row)) >= @criteria.min_girth_seen * F64(size))
+  F64(seen) >= @criteria.min_height_seen * F64(row_count)
+}
+
+// Counts the strips of a row, and those in the gaps that aren't shadows.
+fn Face.length_seen(self, row: [Int]) -> Int {
+  row.size + gaps(row).sum(gap => if gap <= @max_gap { gap - 1 } else { 0 })
+}
+
+// Whether a row runs unbroken for a stretch's length. Each strip stands for the mean gap.
+fn Face.is_long(self, row: [Int]) -> Bool {
+  steps = gaps(row)
+  not steps.is_empty()
+    and steps.all(gap => gap <= @max_gap)
+    and steps.sum() * row.size >= min_strips * steps.size
+}
+
+// A gap this wide always counts as seen. Props stand further apart, so they don't add up to a face.
+const usual_max_gap = strip_at(0.3)
+
+// Away from the scanner, its lines spread by a little each time, to any width. So a gap is seen if
+// it's up to a quarter wider than another that is, give or take a strip. A prop or a shadow makes a
+// jump.
+fn max_gap(row: [Int]) -> Int {
+  var limit = usual_max_gap
+  for gap in gaps(row).sorted() {
+    if gap <= limit { limit = max(limit, gap + gap / 4 + 1) }
+  }
+
+  limit
+}
+
+fn gaps(numbers: [Int]) -> List<Int> {
+  List.filled_by(max(numbers.size - 1, 0), i => numbers[i + 1] - numbers[i])
+}
