@@ -29,6 +29,32 @@ The demo is one propped bay, scanned from one position:
 `height` and `girth` say how much was seen. The girth is a column's circumference or a wall's
 length, and only the levels with enough of it count toward the height.
 
+## What counts against a wall
+
+Each face is judged as a whole, and so is each stretch of it that's 2 m long or more. A stretch counts
+if enough of its own height and length was seen, by your minimums, however thinly the points lie
+there. If one is out of tolerance, the wall fails with the lean and offset of its worst stretch. If
+what's there isn't one flat face, the wall may be unmeasured, as irregular. A wall that's under 2 m
+long is only judged whole, and one that was seen too little is unmeasured whatever its stretches show.
+
+Points can't tell a wide hoarding from a misplaced pour, so there are two limits:
+
+- **2 m long.** Anything that long near a face counts against the wall, apart from tubes and bands of
+  under about a tenth of its height. A shorter sheet doesn't, unless it has over a tenth of the
+  face's points, or is all that was seen of a stretch.
+- **0.1 m from the designed face.** That's how far a face is looked for. It's twice `max_offset` if
+  that's more, but never over half of the wall's thickness. Anything further out counts as unseen,
+  **even a misplaced pour**, so look at the girth of a wall that passed.
+
+You give no scanner positions, so the library doesn't know which side of a surface is solid, or what
+is hidden behind it. A wall that's a whole thickness out of place can pass if only one face was
+scanned, and so can an upright sheet that stands where a face should be and hides nearly all of it.
+The other way around, a hoarding that's about a thickness in front of the only measured face fails
+the wall, if it's large enough to be taken for the second face of a misplaced one.
+
+Members are taken to be designed upright, walls straight and columns round. A square column can be
+given as two walls.
+
 ## Call it
 
 ```cpp
@@ -96,17 +122,24 @@ For every call of `check_floor` that returns:
   doesn't. Working out the coverage, lean and offset is only tested.
 - A refused call leaves the labels as they were.
 
+Of the step that gives a wall its verdict from its stretches: it never passes the wall if one of them
+is irregular or out of tolerance, and it leaves the finding alone if none is. Finding and measuring
+the stretches, and handing them to that step, is only tested.
+
 ## What's only tested
 
 - That the surfaces are found, that scaffold tubes aren't, and that the right surfaces are matched
   to each member. On ray-cast scans with 2 mm of noise, leans are within 0.2 mm/m of the truth and
   offsets within 1 mm. **It hasn't been tried on a real scanner's data.**
+- That a wall with 2 m or more out of tolerance is failed wherever the scanner stood, with that
+  stretch's figures to within 0.5 mm/m and 2 mm, and that a flat wall keeps its verdict.
 - That the same seed gives the same labels, whatever the array held and on any number of threads.
   The compiler does check that the call reads no clock, file or outside random source.
 - Which input is refused, and the C++ in hosts/cpp/.
 
 Indexes and sums that aren't proved are checked at run time. If one fails, or memory runs out,
-`plumb::check_floor` throws. NOTES.md says what a scan can't show, and should be read before anyone
-relies on a pass.
+`plumb::check_floor` throws. NOTES.md has the finer rules, and should be read before anyone relies on
+a pass.
 
-test/hosts.sh runs the C++ tests, and slow/whole_floor.sh runs the largest.
+test/hosts.sh runs the C++ tests, slow/walls.sh runs many more walls, and slow/whole_floor.sh runs
+the largest floor.

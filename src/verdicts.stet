@@ -35,7 +35,8 @@ pub data Measurement {
   // How far it moves sideways for each meter that it rises.
   lean: Deviation,
 
-  // How far its foot is from the design. For a wall, that's at whichever end is further out.
+  // How far its foot is from the design. For a wall or a stretch of one, that's at whichever end
+  // is further out.
   offset: Deviation,
 }
 

@@ -1,9 +1,11 @@
 // Measures a straight wall against its design, from either or both of its faces.
 
-import ./coverage { Sheet, Spot, coverage }
+import ./coverage { Coverage, Sheet, Spot, coverage }
 import ./scan { Piece, Scan, is_facing }
 import ./shapes { PlanPoint, Plane, Point, Shape, is_coordinate }
 import ./spread { Spread, centroid }
+import ./stretches { find_stretches }
+import ./strips { Zone }
 import ./verdicts { Criteria, Deviation, Finding, Measurement, judge, not_found }
 
 // An upright, straight wall as it was designed. `start` and `end` are the ends of its center line,
@@ -21,23 +23,97 @@ fn Wall.length(self) -> F64 { (@end - @start).length() }
 fn Wall.forward(self) -> PlanPoint { (@end - @start) / @length() }
 fn Wall.leftward(self) -> PlanPoint { @forward().perpendicular() }
 
-// Returns the finding of the face that stands worse, or if neither was measured, was seen better.
+// Judges each face as a whole, and then by its stretches.
 pub fn Wall.check(self, scan: Scan, criteria: Criteria) -> Finding {
   claim if criteria.is_valid() { result.follows(criteria) }
 
+  // It takes the face that stands worse, or if neither was measured, the one that was seen better.
   half = @thickness / 2.0
   left = @check_face(scan, criteria, near: half, designed: half)
   right = @check_face(scan, criteria, near: -half, designed: -half)
-  is_left = weight(left, criteria) >= weight(right, criteria)
-  (chosen, other) = if is_left { (left, right) } else { (right, left) }
-  if other.verdict is not :unmeasured(_) { return chosen }
+  is_left = weight(left.finding, criteria) >= weight(right.finding, criteria)
+  (chosen, other) = if is_left {
+    (left.finding, right.finding)
+  } else {
+    (right.finding, left.finding)
+  }
 
   // A wall that was built on the wrong side of its line has one face just where the other should
   // be. Its second face, a thickness further on, gives it away.
-  side = if is_left { half } else { -half }
-  beyond = @check_face(scan, criteria, near: 3.0 * side, designed: side)
-  is_shifted = chosen.verdict is not :unmeasured(_) and beyond.verdict is :failed(_)
-  if is_shifted { beyond } else { chosen }
+  if other.verdict is :unmeasured(_) and chosen.verdict is not :unmeasured(_) {
+    side = if is_left { half } else { -half }
+    beyond = @check_face(scan, criteria, near: 3.0 * side, designed: side).finding
+    if beyond.verdict is :failed(_) { return beyond }
+  }
+
+  parts = @measure_parts(scan, criteria, half, left) + @measure_parts(scan, criteria, -half, right)
+  @judge_parts(scan, criteria, chosen, parts)
+}
+
+// Returns how each stretch of a face stands, with none for one that's irregular. A face that failed
+// as a whole is one part, unless it isn't flat and has a stretch that shows what's out.
+fn Wall.measure_parts(
+  self,
+  scan: Scan,
+  criteria: Criteria,
+  side: F64,
+  face: Face,
+) -> List<Measurement?> {
+  zone = Zone {
+    corner: Point.of(@start + @leftward() * side, @bottom),
+    forward: @forward(),
+    length: @length(),
+    height: @top - @bottom,
+    reach: @reach(criteria),
+  }
+
+  stretches = find_stretches(scan, zone, face.plane, criteria)
+  parts = stretches.map(stretch => stretch.measurement)
+  :failed(whole) = face.finding.verdict else return parts
+  is_flat = stretches.all(stretch => stretch.is_on_whole)
+  if is_flat or worst_failure(parts, criteria) is none { [whole] } else { parts }
+}
+
+// Returns the finding on the wall as a whole, unless one of its parts is irregular or fails.
+fn Wall.judge_parts(
+  self,
+  scan: Scan,
+  criteria: Criteria,
+  whole: Finding,
+  parts: [Measurement?],
+) -> Finding {
+  spec is_sound = every part in parts { part is some(measured) and measured.is_within(criteria) }
+
+  claim if whole.follows(criteria) { result.follows(criteria) }
+
+  // No wall is passed while a part of it is out, and a wall with no such part keeps its finding.
+  claim if whole.follows(criteria) and result.verdict is :passed(_) { is_sound }
+  claim if is_sound { identical(result, whole) }
+
+  worst = worst_failure(parts, criteria)
+  if worst is none and parts.all(part => part is not none) { return whole }
+  if worst is some(measured) and whole.verdict == :failed(measured) { return whole }
+
+  // Such a wall lies in several planes, and `whole` only has what was seen of the largest.
+  var views = [@thickness / 2.0, -@thickness / 2.0].map(side => {
+    pieces = @pieces_near(scan, side, @reach(criteria))
+    @seen(scan, criteria, pieces.flat_map(piece => piece.points))
+  })
+
+  views.push(whole.seen)
+  views.sort_by(seen => -seen.height - seen.girth)
+
+  for seen in views {
+    finding = judge(seen, worst, criteria)
+    if finding.verdict is :failed(_) | :unmeasured(:irregular) { return finding }
+  }
+
+  whole  // It was seen too little.
+}
+
+fn worst_failure(parts: [Measurement?], criteria: Criteria) -> Measurement? {
+  failures = parts.filter_map(part => part).filter(measured => not measured.passes(criteria))
+  try failures.max_by(measured => share_of_tolerance(measured, criteria))
 }
 
 fn weight(finding: Finding, criteria: Criteria) -> (Int, F64) {
@@ -56,32 +132,44 @@ fn share_of_tolerance(measured: Measurement, criteria: Criteria) -> F64 {
 // Scaffolding stands further than this from a wall.
 const usual_reach = 0.1
 
+// How far from its design a face is looked for.
+fn Wall.reach(self, criteria: Criteria) -> F64 {
+  min(@thickness / 2.0, max(usual_reach, 2.0 * criteria.max_offset))
+}
+
 // Planes that are near a face and aren't part of it, such as a board or a recess, are ignored up to
 // this share of the points. Past that, there's no telling which of them is the wall.
 const max_stray_share = 0.1
 
+// A face as a whole, and the plane that it was measured from.
+data Face { finding: Finding, plane: Plane? = none }
+
 // Looks for a face at `near`, and compares it with one at `designed`. Both are distances to the
 // left of the center line.
-fn Wall.check_face(self, scan: Scan, criteria: Criteria, near: F64, designed: F64) -> Finding {
-  claim if criteria.is_valid() { result.follows(criteria) }
+fn Wall.check_face(self, scan: Scan, criteria: Criteria, near: F64, designed: F64) -> Face {
+  claim if criteria.is_valid() { result.finding.follows(criteria) }
 
-  reach = min(@thickness / 2.0, max(usual_reach, 2.0 * criteria.max_offset))
-  pieces = @pieces_near(scan, near, reach)
-  if pieces.is_empty() { return not_found }
+  pieces = @pieces_near(scan, near, @reach(criteria))
+  if pieces.is_empty() { return Face { finding: not_found } }
 
   found_count = pieces.sum(piece => piece.points.size)
   points = largest_flat_part(scan, pieces)
+  seen = @seen(scan, criteria, points)
+
+  plane = Spread.of(points).plane() else return Face { finding: judge(seen, none, criteria) }
+  is_regular = scan.is_close_fit(:plane(plane), points)
+    and F64(found_count - points.size) <= max_stray_share * F64(found_count)
+
+  measurement = if is_regular { @measure(plane, designed) } else { none }
+  Face { finding: judge(seen, measurement, criteria), plane }
+}
+
+fn Wall.seen(self, scan: Scan, criteria: Criteria, points: [Point]) -> Coverage {
   forward = @forward()
   spots =
     points.map(point => Spot { along: (point.xy() - @start).dot(forward), up: point.z - @bottom })
   sheet = Sheet { girth: @length(), height: @top - @bottom, is_ring: false }
-  seen = coverage(spots, sheet, scan.max_gap(), criteria.min_girth_seen)
-
-  plane = Spread.of(points).plane() else return judge(seen, none, criteria)
-  is_regular = scan.is_close_fit(:plane(plane), points)
-    and F64(found_count - points.size) <= max_stray_share * F64(found_count)
-
-  judge(seen, if is_regular { @measure(plane, designed) } else { none }, criteria)
+  coverage(spots, sheet, scan.max_gap(), criteria.min_girth_seen)
 }
 
 // Returns the roughly parallel planes whose middles are within reach, cut to the wall's outline.

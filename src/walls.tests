@@ -96,3 +96,50 @@ test "scaffolding, another wall or the floor isn't taken for the wall" {
   other = each(scaffold(north * 0.1), face(0.3), face(1.0), panel(-north, east * 3.0, north * 2.0))
   expect verdict_on(other) == :unmeasured(:not_found)
 }
+
+// Checks a wall that's 7 m long and runs southwest, far from the origin. Each part is a length of a
+// face, given as where it starts and ends, and how far to the left its foot and its head are.
+fn check_long(parts: [(F64, F64, F64, F64)]) -> Finding {
+  wall = Wall {
+    start: far_away.xy(),
+    end: (far_away + southwest * 7.0).xy(),
+    thickness: 0.2,
+    bottom: far_away.z,
+    top: far_away.z + 2.0,
+  }
+
+  points = parts.flat_map(((from, to, foot, head)) => {
+    corner = far_away + southwest * from + southeast * foot
+    panel(corner, southwest * (to - from), up * 2.0 + southeast * (head - foot))
+  })
+
+  wall.check(scanned(points), Criteria {})
+}
+
+const southwest: Point = vec3(-0.6, -0.8, 0.0)
+const southeast: Point = vec3(0.8, -0.6, 0.0)
+
+test "a wall fails by its worst stretch, and all of its pours count as seen" {
+  finding = check_long([(0.0, 2.3, 0.1, 0.1), (2.3, 4.6, 0.13, 0.13), (4.6, 7.0, 0.06, 0.06)])
+  :failed(measured) = finding.verdict else panic("{finding}")
+  expect error_of(measured.offset, southeast.xy() * -0.04) < 0.001
+  expect finding.seen.girth > 0.95
+}
+
+test "a stretch counts on a face that was otherwise unseen" {
+  expect check_long([(0.0, 7.0, 0.1, 0.1), (3.0, 5.0, -0.1, -0.11)]).verdict is :failed(measured)
+    and error_of(measured.lean, southeast.xy() * -0.005) < 0.0005
+}
+
+test "a wall that was seen too little stays unmeasured, though a stretch is out" {
+  expect check_long([(3.0, 5.1, 0.14, 0.14)]).verdict == :unmeasured(:too_little_girth)
+}
+
+test "a stretch that's out of reach counts as unseen" {
+  finding = check_long([(0.0, 4.8, 0.1, 0.1), (4.8, 7.0, 0.21, 0.21)])
+  expect finding.verdict is :passed(_) and finding.seen.girth < 0.7
+}
+
+test "one that's long enough to be the wall's other face, a thickness further on, fails it" {
+  expect check_long([(0.0, 4.0, 0.1, 0.1), (4.0, 7.0, 0.21, 0.21)]).verdict is :failed(_)
+}

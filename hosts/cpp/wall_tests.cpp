@@ -112,6 +112,13 @@ static void test_known_walls(unsigned seed) {
   check_each("a sheet is close", pour(0, 12) + sheet(9, 10.2, 0.03), {{close}}, passed(0, 0));
 }
 
+// A few points on the sheet's edge lie almost on the face, and mustn't tip it over the tolerance.
+static void test_a_wall_at_the_tolerance_passes_beside_a_sheet() {
+  double lean = -0.00246341, offset = 0.0247762;
+  check("it's only just in tolerance", pour(0, 12, lean, offset) + sheet(0.940583, 2.526353, 0.0308811),
+        {{10.1, 1.21, 0}}, 119, passed(lean, offset));
+}
+
 struct Dice {
   std::mt19937 random;
 
@@ -181,6 +188,7 @@ static void test_a_flat_wall_keeps_its_verdict(unsigned seed) {
 
 int main(int argc, char **argv) {
   EXPECT(argc == 3);
+  test_a_wall_at_the_tolerance_passes_beside_a_sheet();
   for (int seed = 0; seed < std::atoi(argv[1]); seed++) test_known_walls(seed);
   for (int seed = 0; seed < std::atoi(argv[2]); seed++) {
     test_a_stretch_that_is_out_fails(seed);
