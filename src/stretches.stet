@@ -63,12 +63,21 @@ pub fn find_stretches(scan: Scan, zone: Zone, whole: Plane?, criteria: Criteria)
 // Returns the strips of the shortest stretch from `start` that was seen, and its length in strips.
 // One of over twice the least length can be cut up, and one of its parts is seen at least as well.
 fn Face.shortest_seen(self, strips: [Strip], start: Int) -> ([Strip], Int)? {
-  for size in min_strips..=min(strip_at(2.0 * min_length), strip_at(@zone.length) - start) {
-    span = strips[..strips.partition_point(strip => strip.number < start + size)]
+  max_size = min(strip_at(2.0 * min_length), strip_at(@zone.length) - start)
+
+  // This only saves time, on a face that was mostly hidden.
+  if not @is_seen(before(strips, start + max_size), min_strips) { return none }
+
+  for size in min_strips..=max_size {
+    span = before(strips, start + size)
     if @is_seen(span, size) { return (span, size) }
   }
 
   none
+}
+
+fn before(strips: [Strip], end: Int) -> [Strip] {
+  strips[..strips.partition_point(strip => strip.number < end)]
 }
 
 // Returns none if the strips aren't one flat face, but what's out is shorter than a stretch.
