@@ -89,7 +89,7 @@ fn Face.assess(self, scan: Scan, span: [Strip], size: Int) -> Stretch? {
 // Whether none of it is sound wall, or at some level it's something else from end to end.
 fn Face.is_irregular(self, span: [Strip]) -> Bool {
   solid = span.filter(strip => strip.is_solid)
-  sound = rows(@zone, solid.filter(strip => @is_sound(strip)))
+  sound = rows(@zone, solid.filter(strip => strip.is_alone and @is_sound(strip)))
   unsound = rows(@zone, solid.filter(strip => not @is_sound(strip)))
   if sound.all(row => row.is_empty()) { return not solid.is_empty() }
 
@@ -126,7 +126,7 @@ fn Face.flat_stretch(self, scan: Scan, span: [Strip], size: Int) -> Stretch? {
     if not strip.is_solid { continue }
 
     // Noise alone can put a strip that has few points a little way out.
-    is_wall = @is_sound(strip) or @measure([strip], strip.profile).is_on_whole
+    is_wall = strip.is_alone and (@is_sound(strip) or @measure([strip], strip.profile).is_on_whole)
     if is_wall and not scan.is_close_fit(:plane(plane), strip.points) { return none }
 
     dropped.insert(dropped.partition_point(other => other.number < strip.number), strip)

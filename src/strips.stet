@@ -46,6 +46,10 @@ pub data Strip {
 
   // It's false if it's only a few short pieces, as where tubes cross the strip.
   is_solid: Bool,
+
+  // Whether a solid part of it has the strip to itself. The round side of a prop doesn't, so it
+  // isn't taken for a sight of the wall.
+  is_alone: Bool,
 }
 
 // Returns how far it is from a plane, as a root mean square that leaves out its points' noise.
@@ -101,8 +105,14 @@ fn Zone.layers(self, scan: Scan, column: [Point]) -> List<Strip> {
     if points.size < min_points or F64(points.size) < min_layer_share * F64(column.size) { break }
 
     rest.retain(point => profile.distance(point) > max_distance)
-    is_solid = has_run(points, min_run)
-    strips.push(Strip { number: strip_at(points[0].x), profile, points, is_solid })
+    runs = column.split_where(point => profile.distance(point) > max_distance)
+    strips.push(Strip {
+      number: strip_at(points[0].x),
+      profile,
+      points,
+      is_solid: has_run(points, min_run),
+      is_alone: runs.any(run => has_run(run, min_run)),
+    })
   }
 
   strips
@@ -110,10 +120,10 @@ fn Zone.layers(self, scan: Scan, column: [Point]) -> List<Strip> {
 
 // Whether points that are in order of height rise this far without a gap that's as large.
 fn has_run(points: [Point], height: F64) -> Bool {
-  var foot = points[0].z
+  var foot = 0
   for i in 1..points.size {
-    if points[i].z - points[i - 1].z > height { foot = points[i].z }
-    if points[i].z - foot >= height { return true }
+    if points[i].z - points[i - 1].z > height { foot = i }
+    if points[i].z - points[foot].z >= height { return true }
   }
 
   false

@@ -6,7 +6,12 @@ stet build --lib c plumb.stet -o dist/c
 hosts/cpp/build.sh
 
 dist/tests 2 1200 3
-dist/wall_tests 1 8
+
+# The known walls and the drawn ones run side by side, to save time.
+dist/wall_tests 1 0 &
+known=$!
+dist/wall_tests 0 8 || { wait $known; exit 1; }
+wait $known
 
 # Runs the site program, and expects an exit code and a line that matches a pattern.
 expect_site() {

@@ -119,6 +119,15 @@ static void test_a_wall_at_the_tolerance_passes_beside_a_sheet() {
         {{10.1, 1.21, 0}}, 119, passed(lean, offset));
 }
 
+// The props hide much of the last pour, and the side of one is within tolerance of the face.
+static void test_a_prop_is_not_taken_for_sound_wall() {
+  Solids solids = pour(0, 10) + pour(10, 12, 0, -0.05205);
+  for (double x = 0.0686; x < 12; x += 1.48955) solids.push_back(scanner::tube({x, 0.1642, 0}, {0, 0, height}, 0.024));
+  for (double level : {0.5, 1.4, 2.4}) solids.push_back(scanner::tube({0, 0.1642, level}, {12, 0, 0}, 0.024));
+  solids.push_back(scanner::tube({8, 0.1642, 0}, {3, 0, 3}, 0.024));
+  check("the last 2 m is out, behind props", solids, {{1.8367, 1.0944, 0}}, 429, irregular);
+}
+
 struct Dice {
   std::mt19937 random;
 
@@ -189,6 +198,7 @@ static void test_a_flat_wall_keeps_its_verdict(unsigned seed) {
 int main(int argc, char **argv) {
   EXPECT(argc == 3);
   test_a_wall_at_the_tolerance_passes_beside_a_sheet();
+  test_a_prop_is_not_taken_for_sound_wall();
   for (int seed = 0; seed < std::atoi(argv[1]); seed++) test_known_walls(seed);
   for (int seed = 0; seed < std::atoi(argv[2]); seed++) {
     test_a_stretch_that_is_out_fails(seed);
