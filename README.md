@@ -131,8 +131,9 @@ the stretches, and handing them to that step, is only tested.
 - That the surfaces are found, that scaffold tubes aren't, and that the right surfaces are matched
   to each member. On ray-cast scans with 2 mm of noise, leans are within 0.2 mm/m of the truth and
   offsets within 1 mm. **It hasn't been tried on a real scanner's data.**
-- That a wall with 2 m or more out of tolerance is failed wherever the scanner stood, with that
-  stretch's figures to within 0.5 mm/m and 2 mm, and that a flat wall keeps its verdict.
+- That a wall with 2 m or more out of tolerance isn't passed, wherever the scanner stood, and that a
+  flat wall keeps its verdict. On ray-cast scans, the worst stretch's figures are within 0.5 mm/m and
+  2 mm. A stretch that's skewed on the plan is measured only as far as the last line of the scan on it.
 - That the same seed gives the same labels, whatever the array held and on any number of threads.
   The compiler does check that the call reads no clock, file or outside random source.
 - Which input is refused, and the C++ in hosts/cpp/.
