@@ -22,6 +22,8 @@
 - Lean and offset come from one cylinder or plane, fitted to the member's points between its bottom
   and top, or to those of a wall's worst stretch. Offset is taken at the designed bottom. A bow in
   a member's height, or a local bulge, isn't reported.
+- Each part of a column counts in its fit by its area, and not by its number of points. So a top
+  that has slipped reads as a lean, or makes the column irregular.
 - A member is unmeasured, as irregular, if its points' root mean square distance from that fit is
   over half of `max_distance`.
 - A gap counts as seen if it's no wider than four times the resolution, and no more than a twelfth

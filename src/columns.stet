@@ -5,7 +5,8 @@ import ./coverage { Sheet, Spot, coverage }
 import ./fitting { refine_cylinder }
 import ./scan { Scan, min_alignment_cosine }
 import ./search { Search }
-import ./shapes { Cylinder, PlanPoint, Shape, is_coordinate }
+import ./shapes { Cylinder, PlanPoint, Point, Shape, is_coordinate }
+import ./thinning { thin }
 import ./verdicts { Criteria, Deviation, Finding, Measurement, judge, not_found }
 
 // An upright, round column as it was designed. `bottom` and `top` are the levels of its two ends.
@@ -33,15 +34,105 @@ pub fn Column.check(self, scan: Scan, criteria: Criteria) -> Finding {
 
   fit = refine_cylinder(guess, points)
   cylinder = fit else guess
-  spots = points.map(point => {
-    spoke = cylinder.spoke(point)
-    Spot { along: (spoke.y.atan2(spoke.x) + pi) * @radius, up: point.z - @bottom }
-  })
-
-  sheet = Sheet { girth: tau * @radius, height: @top - @bottom, is_ring: true }
-  seen = coverage(spots, sheet, scan.max_gap(), criteria.min_girth_seen)
+  spots = points.map(point => @spot(cylinder, point))
+  seen = coverage(spots, @sheet(), scan.max_gap(), criteria.min_girth_seen)
   is_regular = fit is not none and scan.is_close_fit(:cylinder(cylinder), points)
-  judge(seen, if is_regular { @measure(cylinder) } else { none }, criteria)
+  judge(seen, if is_regular { @measure_evenly(scan, cylinder, points) } else { none }, criteria)
+}
+
+// Most of the points are level with the scanner, so a fit to them all can miss a top that has
+// slipped. This fits them again, evenly thinned, and returns none if they aren't one cylinder.
+fn Column.measure_evenly(self, scan: Scan, cylinder: Cylinder, own: [Point]) -> Measurement? {
+  points = own + @missed_points(scan, cylinder, own)
+  samples = thin(points, @sheet(), point => @spot(cylinder, point))
+  even = try refine_cylinder(cylinder, samples)
+  if scan.is_close_fit(:cylinder(even), samples) { @measure(even) } else { none }
+}
+
+fn Column.sheet(self) -> Sheet {
+  Sheet { girth: tau * @radius, height: @top - @bottom, is_ring: true }
+}
+
+fn Column.spot(self, cylinder: Cylinder, point: Point) -> Spot {
+  spoke = cylinder.spoke(point)
+  Spot { along: (spoke.y.atan2(spoke.x) + pi) * @radius, up: point.z - @bottom }
+}
+
+// A part that has slipped further than this is clear of the rest, and is found as a cylinder.
+const reach = 0.06
+
+const ring_count = 32
+
+// A ring hasn't slipped if no more of its points than this are off the rest's cylinder.
+const max_dust_share = 0.05
+
+// A ring that tilts over 8 degrees from the rest was fitted across an edge, like a wrapping's top.
+const min_parallel_cosine = 0.99
+
+// A part that has slipped a little crosses the cylinder of the rest, which takes a share of it. The
+// search may leave the remainder as clutter, or take it for other shapes. So each ring of the
+// column is fitted by itself, and this returns what else lies on those that are shaped like the
+// rest.
+fn Column.missed_points(self, scan: Scan, cylinder: Cylinder, own: [Point]) -> List<Point> {
+  pieces = scan.select(
+    shape => not @could_be(shape)
+      and cylinder.spoke(shape.center()).length() < 2.0 * @radius + reach,
+    point => @is_beside(cylinder, point),
+  )
+  others = pieces.flat_map(piece => piece.points)
+    + scan.clutter.filter(point => @is_beside(cylinder, point))
+
+  max_distance = scan.search.max_distance
+  own_rings = @rings(own)
+  var missed = List<Point>()
+  for i, points in @rings(others) {
+    all = own_rings[i] + points
+    off_count = points.count(point => cylinder.distance(point) > max_distance)
+    if F64(off_count) <= max_dust_share * F64(all.size) { continue }
+
+    ring = fit_most(cylinder, all, max_distance / 3.0) else continue
+    has_slipped = cylinder.spoke(ring.center).length() > max_distance / 2.0
+      and (ring.radius - cylinder.radius).abs() <= max_distance / 2.0
+      and ring.axis.dot(cylinder.axis).abs() >= min_parallel_cosine
+
+    if has_slipped {
+      missed += points.filter(point => ring.distance(point) <= max_distance)
+    }
+  }
+
+  missed
+}
+
+fn Column.is_beside(self, cylinder: Cylinder, point: Point) -> Bool {
+  @bottom <= point.z <= @top and cylinder.distance(point) < reach
+}
+
+fn Column.rings(self, points: [Point]) -> List<List<Point>> {
+  var rings = List.filled(ring_count, List<Point>())
+  for point in points {
+    share = (point.z - @bottom) / (@top - @bottom)
+    rings[(share * ring_count).to_int_clamped(0, ring_count - 1)].push(point)
+  }
+
+  rings
+}
+
+// Dust and tubes may have this share of a ring's points.
+const max_dropped_share = 0.2
+
+// Drops the points that are furthest out until the rest lie on one cylinder, and returns that.
+fn fit_most(guess: Cylinder, take points: List<Point>, max_roughness: F64) -> Cylinder? {
+  min_count = (1.0 - max_dropped_share) * F64(points.size)
+  var cylinder = guess
+  while F64(points.size) >= min_count {
+    cylinder = try refine_cylinder(cylinder, points)
+    if Shape.cylinder(cylinder).roughness(points) <= max_roughness { return cylinder }
+
+    points.sort_by(point => cylinder.distance(point))
+    points.truncate(points.size * 19 / 20)
+  }
+
+  none
 }
 
 // Whether it's a cylinder of about this size, roughly upright, with its axis inside the column.

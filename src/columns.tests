@@ -1,5 +1,7 @@
 import vectors { vec2, vec3 }
-import ./scenes { east, error_of, far_away, north, origin, scaffold, scanned, shaft, up }
+import ./scenes {
+  east, error_of, far_away, noisy, north, origin, panel, scaffold, scanned, shaft, up,
+}
 import ./shapes { Point }
 import ./verdicts { Verdict }
 
@@ -60,6 +62,28 @@ test "a column whose top has slipped or bent isn't passed on the strength of the
 test "a top that's bent too sharply to pass for a column still counts against it" {
   top = shaft(up * 2.55, up * 0.45 + east * 0.1, 0.25)
   expect verdict_on(shaft(origin, up * 2.55, 0.25) + top, each(0..3)) == :unmeasured(:irregular)
+}
+
+test "a slipped top counts the same, however many points are level with the scanner" {
+  body =
+    shaft(origin, up * 2.5, 0.25, 0.5) + shaft(up * 1.2, up * 0.6, 0.25, 0.5).repeat(each(0, 12))
+  top = shaft(up * 2.5 + east * 0.012, up * 0.5, 0.25, 0.5)
+
+  // A line that's fitted to a step in its top sixth rises by five sixths of the step.
+  expect verdict_on(body + top) is :failed(measured)
+    and error_of(measured.lean, vec2(0.01 / 3.0, 0.0)) < 0.0003
+}
+
+test "a slipped top counts though the search left it as clutter, and a board there doesn't" {
+  var scan = scanned(shaft(origin, up * 2.5, 0.25))
+  alone = design.check(scan, Criteria {})
+  expect alone.verdict is :passed(_)
+
+  scan.clutter = noisy(shaft(up * 2.5 + east * 0.02, up * 0.5, 0.25))
+  expect design.check(scan, Criteria {}).verdict is :failed(_)
+
+  scan.clutter = noisy(panel(vec3(0.26, -0.1, 2.5), north * 0.2, up * 0.5))
+  expect design.check(scan, Criteria {}) == alone
 }
 
 test "scaffolding, a pipe, a neighbor or a raking prop isn't taken for the column" {

@@ -34,6 +34,13 @@ pub fn Shape.distance(self, point: Point) -> F64 {
   }
 }
 
+pub fn Shape.center(self) -> Point {
+  match self {
+    :plane(plane) => plane.center
+    :cylinder(cylinder) => cylinder.center
+  }
+}
+
 // Returns the direction that the surface faces where it's nearest to a point, up to its sign.
 pub fn Shape.normal_at(self, point: Point) -> Point {
   match self {

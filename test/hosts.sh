@@ -13,6 +13,8 @@ known=$!
 dist/wall_tests 0 8 || { wait $known; exit 1; }
 wait $known
 
+dist/slip_tests 2 12
+
 # Runs the site program, and expects an exit code and a line that matches a pattern.
 expect_site() {
   wanted=$1 pattern=$2

@@ -20,3 +20,18 @@ inline double length(plumb::Point vector) { return std::sqrt(scanner::dot(vector
 inline double error(plumb_Deviation measured, plumb::Point truth) {
   return length(plumb::Point{measured.toward.x, measured.toward.y, 0} * measured.amount - truth);
 }
+
+using Solids = std::vector<scanner::Solid>;
+
+inline Solids operator+(Solids some, const Solids &more) {
+  some.insert(some.end(), more.begin(), more.end());
+  return some;
+}
+
+struct Dice {
+  std::mt19937 random;
+
+  double between(double low, double high) { return std::uniform_real_distribution<double>(low, high)(random); }
+  bool toss() { return random() % 2; }
+  double either_way(double low, double high) { return toss() ? between(low, high) : -between(low, high); }
+};

@@ -5,15 +5,9 @@
 #include "expect.hpp"
 
 using plumb::Point;
-using Solids = std::vector<scanner::Solid>;
 
 constexpr double wall_length = 12, thickness = 0.25, height = 3.2;
 constexpr Point north{0, 1, 0};
-
-static Solids operator+(Solids some, const Solids &more) {
-  some.insert(some.end(), more.begin(), more.end());
-  return some;
-}
 
 // The four sides and the top of a slab that runs east. `south` is where its south face's foot is.
 static Solids slab(double from, double to, double south, double depth, Point rise) {
@@ -128,19 +122,11 @@ static void test_a_prop_is_not_taken_for_sound_wall() {
   check("the last 2 m is out, behind props", solids, {{1.8367, 1.0944, 0}}, 429, irregular);
 }
 
-struct Dice {
-  std::mt19937 random;
-
-  double between(double low, double high) { return std::uniform_real_distribution<double>(low, high)(random); }
-  bool toss() { return random() % 2; }
-  double either_way(double low, double high) { return toss() ? between(low, high) : -between(low, high); }
-
-  // Half of them are close to one end of the wall, which leaves the other end thinly scanned.
-  Point station(double side) {
-    if (toss()) return {between(0, wall_length), side * between(1, 3.8), 0};
-    return {toss() ? between(0, 2) : between(10, 12), side * between(1, 1.5), 0};
-  }
-};
+// Half of them are close to one end of the wall, which leaves the other end thinly scanned.
+static Point station(Dice &dice, double side) {
+  if (dice.toss()) return {dice.between(0, wall_length), side * dice.between(1, 3.8), 0};
+  return {dice.toss() ? dice.between(0, 2) : dice.between(10, 12), side * dice.between(1, 1.5), 0};
+}
 
 // Any 2 m or more that's out, on both faces or just one, fails the wall by its own figures.
 static void test_a_stretch_that_is_out_fails(unsigned seed) {
@@ -155,8 +141,8 @@ static void test_a_stretch_that_is_out_fails(unsigned seed) {
 
   // The first station sees the face that's out. The other face may be in line with the rest.
   double side = dice.toss() ? 1 : -1;
-  std::vector<Point> stations{dice.station(side)};
-  if (dice.toss()) stations.push_back(dice.station(-side));
+  std::vector<Point> stations{station(dice, side)};
+  if (dice.toss()) stations.push_back(station(dice, -side));
   Solids rest = pour(from, to, lean, offset);
 
   if (dice.toss()) {
@@ -186,11 +172,11 @@ static void test_a_flat_wall_keeps_its_verdict(unsigned seed) {
 
   // There may be a sheet close to it, though not so near the scanner as to hide much of the scan.
   Solids solids = pour(0, wall_length, lean, offset);
-  std::vector<Point> stations{dice.station(1)};
+  std::vector<Point> stations{station(dice, 1)};
   double size = dice.between(0.5, 1.6), from = dice.between(0, wall_length - size);
   double clearance = offset + std::max(lean * height, 0.0) + dice.between(0, 0.05);
   if (std::abs(from + size / 2 - stations[0].x) > 5) solids = solids + sheet(from, from + size, clearance);
-  if (dice.toss()) stations.push_back(dice.station(-1));
+  if (dice.toss()) stations.push_back(station(dice, -1));
 
   check("flat", solids, stations, seed, answer);
 }

@@ -1,0 +1,115 @@
+// Tests the built library on simulated scans of members whose top has slipped. A scanner's points
+// thin out with range, so from close by, the top has few of them. Its arguments are the number of
+// seeds for the known members, and the number of each kind to draw.
+#include <string>
+
+#include "expect.hpp"
+
+using plumb::Point;
+
+constexpr double height = 3.2;
+
+struct Scene {
+  std::string name;
+  plumb_Member design;
+  Solids solids;
+};
+
+static plumb_Verdict verdict_on(Scene scene, Point station, int rays_per_turn, unsigned seed) {
+  for (double level : {0.0, height}) scene.solids.push_back(scanner::panel({-1, -1, level}, {2, 0, 0}, {0, 2, 0}));
+  station.z = 1.5;
+
+  std::vector<Point> points = scanner::scan(scene.solids, {station}, rays_per_turn, seed);
+  std::vector<int32_t> labels(points.size());
+  plumb_Settings settings = plumb_default_settings();
+  settings.search.seed = seed;
+  std::printf("%s, seed %u, from (%.3g, %.3g): ", scene.name.c_str(), seed, station.x, station.y);
+  return plumb::check_floor(points, {scene.design}, settings, labels).findings.at(0).verdict;
+}
+
+static int wrong_count = 0;
+
+static void report(const plumb_Verdict &verdict, bool is_right) {
+  if (verdict.kind == plumb_Verdict_unmeasured) {
+    std::printf(verdict.unmeasured == plumb_Reason_irregular ? "irregular" : "unseen");
+  } else if (verdict.kind == plumb_Verdict_passed) {
+    std::printf("passed at %.2f mm/m", verdict.passed.lean.amount * 1000);
+  } else {
+    std::printf("failed at %.2f mm/m", verdict.failed.lean.amount * 1000);
+  }
+
+  std::puts(is_right ? "" : ", which is WRONG");
+  wrong_count += !is_right;
+}
+
+static void expect_caught(const plumb_Verdict &verdict) {
+  bool is_irregular = verdict.kind == plumb_Verdict_unmeasured && verdict.unmeasured == plumb_Reason_irregular;
+  report(verdict, is_irregular || verdict.kind == plumb_Verdict_failed);
+}
+
+// The lean of the line that best fits a member from end to end, for each meter that its top slips.
+static double lean_per_slip(double top) { return 6 * top * (height - top) / std::pow(height, 3); }
+
+static std::string describe(std::string member, double top, Point slip) {
+  return member + " whose top " + std::to_string(top) + " slipped " + std::to_string(length(slip));
+}
+
+static Scene column(double radius, double top, Point slip) {
+  Point joint{0, 0, height - top};
+  return {describe("a column", top, slip), plumb::column({{0, 0}, radius, 0, height}),
+          {scanner::tube({0, 0, 0}, joint, radius), scanner::tube(joint + slip, {0, 0, top}, radius)}};
+}
+
+static void test_a_known_column_has_one_lean_from_anywhere(unsigned seed) {
+  Point slip{0, 0.02, 0};
+  for (double x : {3.0, 1.2}) {
+    plumb_Verdict verdict = verdict_on(column(0.3, 0.5, slip), {x, 0, 0}, 3000, seed);
+    report(verdict, verdict.kind == plumb_Verdict_failed && error(verdict.failed.lean, slip * lean_per_slip(0.5)) < 0.0005);
+  }
+}
+
+// A slip that makes a lean of at least 3 mm/m. Half are small, and so are hard to tell from the rest.
+static double draw_slip(Dice &dice, double top) {
+  return dice.between(0.003 / lean_per_slip(top), dice.toss() ? 0.025 : 0.06);
+}
+
+static void test_a_column_with_a_slipped_top_is_caught(unsigned seed) {
+  Dice dice{std::mt19937(seed)};
+  double radius = dice.between(0.15, 0.5), top = dice.toss() ? 0.5 : dice.between(0.4, 1.5);
+  double angle = dice.between(0, 2 * M_PI);
+  Point slip = Point{std::cos(angle), std::sin(angle), 0} * draw_slip(dice, top);
+  Point station{radius + (dice.toss() ? dice.between(0.8, 1.2) : dice.between(1, 5)), 0, 0};
+  expect_caught(verdict_on(column(radius, top, slip), station, 3000, seed));
+}
+
+// What stands beside a column mustn't be taken for a part of it that has slipped. It stands
+// clear of the leaning column by more than max_distance, since anything nearer is labeled as column.
+static void test_a_straight_column_passes_among_clutter(unsigned seed) {
+  Dice dice{std::mt19937(seed)};
+  double radius = dice.between(0.15, 0.5), clear = radius + dice.between(0.02, 0.04);
+  Point lean{dice.between(-0.0016, 0.0016), dice.between(-0.0016, 0.0016), 0};
+  Solids clutter[] = {
+      {scanner::tube({clear + 0.024, -1, 0.5}, {0, 2, 0}, 0.024), scanner::tube({clear + 0.024, -1, 2.5}, {0, 2, 0}, 0.024)},
+      {scanner::panel({clear, -0.15, dice.between(0, 2.4)}, {0, 0.3, 0}, {0, 0, 0.8})},
+      {scanner::tube({0, 0, 0}, {0, 0, dice.between(0.3, 0.9)}, clear + 0.12 * radius)},
+  };
+
+  Scene scene{"a straight column", plumb::column({{0, 0}, radius, 0, height}), clutter[seed % 3]};
+  scene.solids.push_back(scanner::tube({0, 0, 0}, (lean + Point{0, 0, 1}) * height, radius));
+  plumb_Verdict verdict = verdict_on(scene, {radius + dice.between(1.2, 4), 0, 0}, 3000, seed);
+  report(verdict, verdict.kind == plumb_Verdict_passed && error(verdict.passed.lean, lean) < 0.0002);
+}
+
+int main(int argc, char **argv) {
+  EXPECT(argc == 3);
+  for (int seed = 0; seed < std::atoi(argv[1]); seed++) {
+    test_a_known_column_has_one_lean_from_anywhere(seed);
+  }
+
+  for (int seed = 0; seed < std::atoi(argv[2]); seed++) {
+    test_a_column_with_a_slipped_top_is_caught(seed);
+    test_a_straight_column_passes_among_clutter(seed);
+  }
+
+  EXPECT(wrong_count == 0);
+}
