@@ -22,8 +22,8 @@
 - Lean and offset come from one cylinder or plane, fitted to the member's points between its bottom
   and top, or to those of a wall's worst stretch. Offset is taken at the designed bottom. A bow in
   a member's height, or a local bulge, isn't reported.
-- Each part of a column counts in its fit by its area, and not by its number of points. So a top
-  that has slipped reads as a lean, or makes the column irregular.
+- Each part of a member counts in its fit by its area, and not by its number of points. So a top
+  that has slipped reads as a lean, or makes the member irregular.
 - A member is unmeasured, as irregular, if its points' root mean square distance from that fit is
   over half of `max_distance`.
 - A gap counts as seen if it's no wider than four times the resolution, and no more than a twelfth
@@ -33,6 +33,7 @@
 - A wall that's further out than a face is looked for is unmeasured, as not found.
 - Other planes that close to a face, such as boards and recesses, are ignored while they're under
   2 m long and have at most a tenth of the points. With more of the points, the face is irregular.
+  So it is if they run along two thirds of what was seen of it, for over a tenth of its height.
 - One measured face is enough for a wall. If both are measured, the worse one is reported. If only
   one is, and another is measured a thickness beyond it, the wall fails as being out of place.
 - The worst stretch is the one whose lean or offset is the largest multiple of its tolerance. Its

@@ -6,6 +6,7 @@ import ./shapes { PlanPoint, Plane, Point, Shape, is_coordinate }
 import ./spread { Spread, centroid }
 import ./stretches { find_stretches }
 import ./strips { Zone }
+import ./thinning { thin }
 import ./verdicts { Criteria, Deviation, Finding, Measurement, judge, not_found }
 
 // An upright, straight wall as it was designed. `start` and `end` are the ends of its center line,
@@ -97,7 +98,7 @@ fn Wall.judge_parts(
   // Such a wall lies in several planes, and `whole` only has what was seen of the largest.
   var views = [@thickness / 2.0, -@thickness / 2.0].map(side => {
     pieces = @pieces_near(scan, side, @reach(criteria))
-    @seen(scan, criteria, pieces.flat_map(piece => piece.points))
+    @seen(scan, pieces.flat_map(piece => piece.points), criteria.min_girth_seen)
   })
 
   views.push(whole.seen)
@@ -141,6 +142,10 @@ fn Wall.reach(self, criteria: Criteria) -> F64 {
 // this share of the points. Past that, there's no telling which of them is the wall.
 const max_stray_share = 0.1
 
+// A top that has slipped has few of the points if the scanner is close. So strays that run along
+// this much of what was seen of the face are held to the same share of its height.
+const min_band_girth = 2.0 / 3.0
+
 // A face as a whole, and the plane that it was measured from.
 data Face { finding: Finding, plane: Plane? = none }
 
@@ -152,24 +157,32 @@ fn Wall.check_face(self, scan: Scan, criteria: Criteria, near: F64, designed: F6
   pieces = @pieces_near(scan, near, @reach(criteria))
   if pieces.is_empty() { return Face { finding: not_found } }
 
-  found_count = pieces.sum(piece => piece.points.size)
-  points = largest_flat_part(scan, pieces)
-  seen = @seen(scan, criteria, points)
+  (points, strays) = largest_flat_part(scan, pieces)
+  seen = @seen(scan, points, criteria.min_girth_seen)
 
-  plane = Spread.of(points).plane() else return Face { finding: judge(seen, none, criteria) }
+  // Most of the points are level with the scanner, so a fit to them all can miss the top.
+  forward = @forward()
+  samples = thin(points, @sheet(), point => @spot(forward, point))
+  plane = Spread.of(samples).plane() else return Face { finding: judge(seen, none, criteria) }
   is_regular = scan.is_close_fit(:plane(plane), points)
-    and F64(found_count - points.size) <= max_stray_share * F64(found_count)
+    and F64(strays.size) <= max_stray_share * F64(points.size + strays.size)
+    and @seen(scan, strays, min_band_girth * seen.girth).height <= max_stray_share
 
   measurement = if is_regular { @measure(plane, designed) } else { none }
   Face { finding: judge(seen, measurement, criteria), plane }
 }
 
-fn Wall.seen(self, scan: Scan, criteria: Criteria, points: [Point]) -> Coverage {
+fn Wall.sheet(self) -> Sheet {
+  Sheet { girth: @length(), height: @top - @bottom, is_ring: false }
+}
+
+fn Wall.spot(self, forward: PlanPoint, point: Point) -> Spot {
+  Spot { along: (point.xy() - @start).dot(forward), up: point.z - @bottom }
+}
+
+fn Wall.seen(self, scan: Scan, points: [Point], min_girth: F64) -> Coverage {
   forward = @forward()
-  spots =
-    points.map(point => Spot { along: (point.xy() - @start).dot(forward), up: point.z - @bottom })
-  sheet = Sheet { girth: @length(), height: @top - @bottom, is_ring: false }
-  coverage(spots, sheet, scan.max_gap(), criteria.min_girth_seen)
+  coverage(points.map(point => @spot(forward, point)), @sheet(), scan.max_gap(), min_girth)
 }
 
 // Returns the roughly parallel planes whose middles are within reach, cut to the wall's outline.
@@ -187,10 +200,11 @@ fn Wall.pieces_near(self, scan: Scan, near: F64, reach: F64) -> List<Piece> {
 }
 
 // Starts from the largest piece, and adds each other one that lies in a plane with those so far.
-fn largest_flat_part(scan: Scan, take pieces: List<Piece>) -> List<Point> {
+// Returns their points, and the points of the rest.
+fn largest_flat_part(scan: Scan, take pieces: List<Piece>) -> (List<Point>, List<Point>) {
   pieces.sort_by(piece => -piece.points.size)
 
-  var points = List<Point>()
+  var points = List<Point>(), strays = List<Point>()
   for piece in pieces {
     size_before = points.size
     points.extend(piece.points)
@@ -198,10 +212,13 @@ fn largest_flat_part(scan: Scan, take pieces: List<Piece>) -> List<Point> {
       or (Spread.of(points).plane() is some(plane)
         and scan.is_close_fit(:plane(plane), piece.points))
 
-    if not is_in_plane { points.truncate(size_before) }
+    if not is_in_plane {
+      points.truncate(size_before)
+      strays.extend(piece.points)
+    }
   }
 
-  points
+  (points, strays)
 }
 
 fn Wall.measure(self, plane: Plane, designed: F64) -> Measurement {

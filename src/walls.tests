@@ -79,6 +79,24 @@ test "a wall with a step, or behind a large upright sheet, is irregular" {
   expect verdict_on(lower + upper) == :unmeasured(:irregular)
 }
 
+// Checks a wall that's too short to have stretches. Most of its points are level with a scanner.
+fn verdict_on_short(top: [Point]) -> Verdict {
+  body = panel(north * 0.1, east * 0.6, up * 2.5)
+    + panel(vec3(0.0, 0.1, 1.2), east * 0.6, up * 0.6).repeat(12)
+  Wall { ..design, end: vec2(0.6, 0.0) }.check(scanned(body + top), Criteria {}).verdict
+}
+
+test "a slipped top counts, however few of the points it has" {
+  slip = each(0.013, -0.02, 0.06)
+  expect verdict_on_short(panel(vec3(0.0, 0.1 + slip, 2.5), east * 0.6, up * 0.5)) is :failed(_)
+    | :unmeasured(:irregular)
+}
+
+test "a board at the top that doesn't run along the wall isn't taken for a slip" {
+  board = panel(vec3(0.0, 0.12, 2.5), east * 0.3, up * 0.5)
+  expect verdict_on_short(board + panel(vec3(0.3, 0.1, 2.5), east * 0.3, up * 0.5)) is :passed(_)
+}
+
 test "a top that's bent too sharply to pass for a wall still counts against it" {
   lower = panel(north * 0.1, east * 3.0, up * 2.5)
   upper = panel(vec3(0.0, 0.1, 2.5), east * 3.0, up * 0.5 + north * 0.15)

@@ -5,15 +5,15 @@ set -e
 stet build --lib c plumb.stet -o dist/c
 hosts/cpp/build.sh
 
-dist/tests 2 1200 3
+# These run side by side, to save time. Each is waited for, even if another fails.
+runs='' failed=0
+for run in 'tests 2 1200 3' 'wall_tests 1 0' 'wall_tests 0 8' 'slip_tests 2 12'; do
+  dist/$run &
+  runs="$runs $!"
+done
 
-# The known walls and the drawn ones run side by side, to save time.
-dist/wall_tests 1 0 &
-known=$!
-dist/wall_tests 0 8 || { wait $known; exit 1; }
-wait $known
-
-dist/slip_tests 2 12
+for run in $runs; do wait "$run" || failed=1; done
+[ $failed = 0 ]
 
 # Runs the site program, and expects an exit code and a line that matches a pattern.
 expect_site() {

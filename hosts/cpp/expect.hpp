@@ -28,6 +28,12 @@ inline Solids operator+(Solids some, const Solids &more) {
   return some;
 }
 
+inline Solids box(plumb::Point corner, plumb::Point a, plumb::Point b, plumb::Point c) {
+  using scanner::panel;
+  return {panel(corner, a, b),     panel(corner, a, c),     panel(corner, b, c),
+          panel(corner + c, a, b), panel(corner + b, a, c), panel(corner + a, b, c)};
+}
+
 struct Dice {
   std::mt19937 random;
 

@@ -16,7 +16,7 @@ struct Scene {
 };
 
 static plumb_Verdict verdict_on(Scene scene, Point station, int rays_per_turn, unsigned seed) {
-  for (double level : {0.0, height}) scene.solids.push_back(scanner::panel({-1, -1, level}, {2, 0, 0}, {0, 2, 0}));
+  for (double level : {0.0, height}) scene.solids.push_back(scanner::panel({-1, -0.6, level}, {10, 0, 0}, {0, 1.2, 0}));
   station.z = 1.5;
 
   std::vector<Point> points = scanner::scan(scene.solids, {station}, rays_per_turn, seed);
@@ -100,15 +100,40 @@ static void test_a_straight_column_passes_among_clutter(unsigned seed) {
   report(verdict, verdict.kind == plumb_Verdict_passed && error(verdict.passed.lean, lean) < 0.0002);
 }
 
+// A wall that runs east, whose top has slipped north.
+static Scene wall(double length, double top, double slip) {
+  Point corner{0, -0.1, 0}, joint{0, 0, height - top}, across{0, 0.2, 0};
+  return {describe("a wall of " + std::to_string(length), top, {0, slip, 0}),
+          plumb::wall({{0, 0}, {length, 0}, 0.2, 0, height}),
+          box(corner, {length, 0, 0}, across, joint) +
+              box(corner + joint + Point{0, slip, 0}, {length, 0, 0}, across, {0, 0, top})};
+}
+
+static void test_a_known_wall_is_caught_from_anywhere(unsigned seed) {
+  for (double y : {3.0, 1.2, -1.2}) expect_caught(verdict_on(wall(4, 0.5, 0.02), {2, y, 0}, 2400, seed));
+}
+
+// Half of them are under 2 m long, and so have no stretches.
+static void test_a_wall_with_a_slipped_top_is_caught(unsigned seed) {
+  Dice dice{std::mt19937(seed)};
+  double length = dice.toss() ? dice.between(0.6, 2) : dice.between(2, 6);
+  double top = dice.toss() ? 0.5 : dice.between(0.4, 1.2), slip = draw_slip(dice, top);
+  if (dice.toss()) slip = -slip;
+  Point station{dice.between(0, length), dice.toss() ? dice.between(0.7, 1.3) : dice.between(1, 5), 0};
+  expect_caught(verdict_on(wall(length, top, slip), station, 2400, seed));
+}
+
 int main(int argc, char **argv) {
   EXPECT(argc == 3);
   for (int seed = 0; seed < std::atoi(argv[1]); seed++) {
     test_a_known_column_has_one_lean_from_anywhere(seed);
+    test_a_known_wall_is_caught_from_anywhere(seed);
   }
 
   for (int seed = 0; seed < std::atoi(argv[2]); seed++) {
     test_a_column_with_a_slipped_top_is_caught(seed);
     test_a_straight_column_passes_among_clutter(seed);
+    test_a_wall_with_a_slipped_top_is_caught(seed);
   }
 
   EXPECT(wrong_count == 0);
