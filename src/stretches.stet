@@ -21,6 +21,8 @@ pub data Stretch {
   is_on_whole: Bool,
 }
 
+const irregular = Stretch { measurement: none, is_on_whole: false }
+
 data Face {
   zone: Zone,
   criteria: Criteria,
@@ -52,6 +54,10 @@ pub fn find_stretches(scan: Scan, zone: Zone, whole: Plane?, criteria: Criteria)
     for start in max(next_start, strip.number - min_strips + 1)..=strip.number {
       (span, size) = face.shortest_seen(strips[i..], start) else continue
       if face.assess(scan, span, size) is some(stretch) { stretches.push(stretch) }
+
+      // Where the scan's lines are far apart, it takes one more to show a step's whole length.
+      wider = before(strips[i..], start + size + face.max_gap)
+      if face.is_stepped(scan, wider) { stretches.push(irregular) }
     }
 
     next_start = strip.number + 1
@@ -83,7 +89,38 @@ fn before(strips: [Strip], end: Int) -> [Strip] {
 // Returns none if the strips aren't one flat face, but what's out is shorter than a stretch.
 fn Face.assess(self, scan: Scan, span: [Strip], size: Int) -> Stretch? {
   if @flat_stretch(scan, span, size) is some(stretch) { return stretch }
-  if @is_irregular(span) { Stretch { measurement: none, is_on_whole: false } } else { none }
+  if @is_irregular(span) { irregular } else { none }
+}
+
+// Whether it has one face above another for a stretch's length. Each may stand within tolerance, as
+// a wall and its slipped top do, and yet together they lean.
+fn Face.is_stepped(self, scan: Scan, span: [Strip]) -> Bool {
+  strips = span.filter(strip => strip.is_alone)
+  middles = strips.map(strip => centroid(strip.points))
+  min_step = 0.75 * scan.search.max_distance  // A smaller one is fitted as a lean.
+
+  // The lower face and the upper one both have to be long, whichever way the step goes.
+  [min_step, -min_step].any(step => {
+    [(step, @zone.height / 4.0), (-step, -@zone.height / 4.0)].all(((out, up)) => {
+      rows(@zone, @with_neighbor(strips, middles, out, up)).any(row => @is_long(row))
+    })
+  })
+}
+
+// Returns the strips that have another close by, whose middle is further out and up than this. It
+// needn't have the same number, since at a slant, one line of the scan meets two faces apart.
+fn Face.with_neighbor(self, strips: [Strip], middles: [Point], out: F64, up: F64) -> List<Strip> {
+  var found = List<Strip>()
+  for i, middle in middles {
+    has_neighbor = middles.any(other => {
+      apart = other - middle
+      apart.y / out > 1.0 and apart.z / up > 1.0 and strip_at(apart.x.abs()) < @max_gap
+    })
+
+    if has_neighbor { found.push(strips[i]) }
+  }
+
+  found
 }
 
 // Whether none of it is sound wall, or at some level it's something else from end to end.

@@ -63,6 +63,19 @@ test "a hoarding with the wall above it is irregular, even if it's low" {
   expect found.any(part => part is none)
 }
 
+test "a top that has slipped for 2 m is irregular, though it and the rest are each in tolerance" {
+  (slip, joint) = (each(0.013, -0.02), each(1.0, 1.6))
+  top = above(1.0, 3.0, joint).map(point => point + north * slip)
+  found = faults(face(0.0, 1.0) + face(1.0, 3.0, top: joint) + top + face(3.0, 4.0))
+  expect not found.is_empty()
+}
+
+test "a low board and a high one don't add up to a slipped top" {
+  low = face(0.5, 2.0, 0.018, top: 0.4) + above(0.5, 2.0, 0.4)
+  high = face(2.0, 3.5, top: 1.6) + above(2.0, 3.5, 1.6).map(point => point + north * 0.018)
+  expect faults(face(0.0, 0.5) + low + high + face(3.5, 4.0)).is_empty()
+}
+
 test "short pours that are each out add up" {
   expect not faults(face(0.0, 2.0) + face(2.0, 3.0, 0.04) + face(3.0, 4.0, -0.04)).is_empty()
 }

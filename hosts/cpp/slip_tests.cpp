@@ -123,17 +123,51 @@ static void test_a_wall_with_a_slipped_top_is_caught(unsigned seed) {
   expect_caught(verdict_on(wall(length, top, slip), station, 2400, seed));
 }
 
+// An 8 m wall whose top has slipped only from `from` to `to`.
+static Scene long_wall(double from, double to, double top, double slip) {
+  Point across{0, 0.2, 0};
+  auto part = [&](double start, double end, double north) {
+    return box({start, north - 0.1, height - top}, {end - start, 0, 0}, across, {0, 0, top});
+  };
+
+  return {describe("a wall from " + std::to_string(from) + " to " + std::to_string(to), top, {0, slip, 0}),
+          plumb::wall({{0, 0}, {8, 0}, 0.2, 0, height}),
+          box({0, -0.1, 0}, {8, 0, 0}, across, {0, 0, height - top}) + part(0, from, 0) + part(from, to, slip) + part(to, 8, 0)};
+}
+
+// From here, each line of the scan meets the top 0.15 m further along than it meets the rest.
+static void test_a_slipped_stretch_is_caught_at_a_slant(unsigned seed) {
+  expect_caught(verdict_on(long_wall(5, 7.4, 0.5, -0.024), {0.48, 0.99, 0}, 2400, seed));
+}
+
+static void test_a_stretch_with_a_slipped_top_is_caught(unsigned seed) {
+  Dice dice{std::mt19937(seed)};
+  double top = dice.toss() ? 0.5 : dice.between(0.4, 1.5), slip = draw_slip(dice, top);
+  Point station{dice.between(0, 8), dice.toss() ? dice.between(0.7, 1.3) : dice.between(1, 5), 0};
+  double from = dice.between(0.1, 5), size = dice.between(2, 2.2);
+
+  // A top that's set back is partly hidden by the wall beside it, and the scan has to show 2 m.
+  if (dice.toss()) {
+    size += slip * 8 / (station.y - 0.1);
+    slip = -slip;
+  }
+
+  expect_caught(verdict_on(long_wall(from, from + size, top, slip), station, 2400, seed));
+}
+
 int main(int argc, char **argv) {
   EXPECT(argc == 3);
   for (int seed = 0; seed < std::atoi(argv[1]); seed++) {
     test_a_known_column_has_one_lean_from_anywhere(seed);
     test_a_known_wall_is_caught_from_anywhere(seed);
+    test_a_slipped_stretch_is_caught_at_a_slant(seed);
   }
 
   for (int seed = 0; seed < std::atoi(argv[2]); seed++) {
     test_a_column_with_a_slipped_top_is_caught(seed);
     test_a_straight_column_passes_among_clutter(seed);
     test_a_wall_with_a_slipped_top_is_caught(seed);
+    test_a_stretch_with_a_slipped_top_is_caught(seed);
   }
 
   EXPECT(wrong_count == 0);
