@@ -42,7 +42,7 @@
   all the planes there counted.
 - A stretch is measured in strips of 50 mm, so something from about 1.85 m long may count as 2 m, and
   so may a sheet together with the props or sheets beside it, or a row of props in a wide opening.
-  A board that's thinner than `max_distance` may be measured as part of the face.
+  A board that's under 1.3 times `max_distance` thick may be measured as part of the face.
 - A stretch that has one face above another for 2 m, as a slipped top does, is irregular even if each
   is within tolerance.
 - A stretch that's within noise of the whole face's plane, or within 0.2 mm of it, takes that plane's

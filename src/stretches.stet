@@ -95,7 +95,8 @@ fn Face.assess(self, scan: Scan, span: [Strip], size: Int) -> Stretch? {
 // Whether it has one face above another for a stretch's length. Each may stand within tolerance, as
 // a wall and its slipped top do, and yet together they lean.
 fn Face.is_stepped(self, scan: Scan, span: [Strip]) -> Bool {
-  strips = span.filter(strip => strip.is_alone)
+  strips =
+    span.filter(strip => strip.is_alone).flat_map(strip => strip.split(scan.search.max_distance))
   middles = strips.map(strip => centroid(strip.points))
   min_step = 0.75 * scan.search.max_distance  // A smaller one is fitted as a lean.
 

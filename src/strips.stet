@@ -58,6 +58,15 @@ pub fn Strip.distance_from(self, plane: Plane) -> F64 {
   (max(squares, 0.0) / F64(@points.size)).sqrt()
 }
 
+// Returns it as two strips if it took in a step, and otherwise as it is.
+pub fn Strip.split(self, max_distance: F64) -> List<Strip> {
+  step = @points.filter(point => @profile.distance(point) > max_distance)
+  if step.size < min_points { return [self] }
+
+  rest = @points.filter(point => @profile.distance(point) <= max_distance)
+  [Strip { ..self, points: rest }, Strip { ..self, points: step }]
+}
+
 // Returns the strips in order of their numbers. Clutter is looked at too, since the search finds no
 // surface where the scan's lines are far apart.
 pub fn Zone.strips(self, scan: Scan) -> List<Strip> {
@@ -101,11 +110,12 @@ fn Zone.layers(self, scan: Scan, column: [Point]) -> List<Strip> {
 
   var strips = List<Strip>(), rest = copy column
   while best_profile(rest, max_distance / 2.0) is some(profile) {
-    points = rest.filter(point => profile.distance(point) <= max_distance)
+    band = band_around(profile, rest, max_distance)
+    points = rest.filter(point => profile.distance(point) <= band)
     if points.size < min_points or F64(points.size) < min_layer_share * F64(column.size) { break }
 
-    rest.retain(point => profile.distance(point) > max_distance)
-    runs = column.split_where(point => profile.distance(point) > max_distance)
+    rest.retain(point => profile.distance(point) > band)
+    runs = column.split_where(point => profile.distance(point) > band)
     strips.push(Strip {
       number: strip_at(points[0].x),
       profile,
@@ -116,6 +126,16 @@ fn Zone.layers(self, scan: Scan, column: [Point]) -> List<Strip> {
   }
 
   strips
+}
+
+// Noise would put half of a step that's about `max_distance` deep in the line, and the rest would
+// be too few for a line of their own. So a step that's only just outside is taken in, and reads as
+// lean.
+fn band_around(profile: Plane, points: [Point], max_distance: F64) -> F64 {
+  wide = 2.0 * max_distance
+  outside =
+    points.map(point => profile.distance(point)).filter(distance => max_distance < distance <= wide)
+  if outside.sum() < 1.3 * max_distance * F64(outside.size) { wide } else { max_distance }
 }
 
 // Whether points that are in order of height rise this far without a gap that's as large.

@@ -140,6 +140,11 @@ static void test_a_slipped_stretch_is_caught_at_a_slant(unsigned seed) {
   expect_caught(verdict_on(long_wall(5, 7.4, 0.5, -0.024), {0.48, 0.99, 0}, 2400, seed));
 }
 
+// Noise puts half of this top within max_distance of the rest, and half beyond.
+static void test_a_slip_of_about_max_distance_is_caught(unsigned seed) {
+  expect_caught(verdict_on(long_wall(1.35, 3.49, 0.84, -0.0095), {6.57, 3, 0}, 2400, seed));
+}
+
 static void test_a_stretch_with_a_slipped_top_is_caught(unsigned seed) {
   Dice dice{std::mt19937(seed)};
   double top = dice.toss() ? 0.5 : dice.between(0.4, 1.5), slip = draw_slip(dice, top);
@@ -161,6 +166,7 @@ int main(int argc, char **argv) {
     test_a_known_column_has_one_lean_from_anywhere(seed);
     test_a_known_wall_is_caught_from_anywhere(seed);
     test_a_slipped_stretch_is_caught_at_a_slant(seed);
+    test_a_slip_of_about_max_distance_is_caught(seed);
   }
 
   for (int seed = 0; seed < std::atoi(argv[2]); seed++) {
