@@ -41,8 +41,11 @@
 - A wall that's failed or irregular for a stretch reports the coverage of its better seen face, with
   all the planes there counted.
 - A stretch is measured in strips of 50 mm, so something from about 1.85 m long may count as 2 m, and
-  so may a sheet together with the props or sheets beside it, or a row of props in a wide opening.
+  so may a sheet together with the sheets beside it.
   A board that's under 1.3 times `max_distance` thick may be measured as part of the face.
+- Upright and level tubes, up to 0.12 m across, are left out of a stretch, and what they hide counts
+  as unseen. A tube is known by being round. So one that only a line or two of the scan hits, or that
+  runs at a steep slant, may still count against the wall.
 - A stretch that has one face above another for 2 m, as a slipped top does, is irregular even if each
   is within tolerance.
 - A stretch that's within noise of the whole face's plane, or within 0.2 mm of it, takes that plane's

@@ -5,6 +5,7 @@ import random
 import vectors { vec3 }
 import ./scan { Scan, is_facing, min_alignment_cosine }
 import ./shapes { PlanPoint, Plane, Point }
+import ./tubes { max_tube_width, without_tubes }
 
 // The space in which a face is looked for, which is `reach` to either side of where it's designed.
 // `corner` is the foot of the face's start.
@@ -17,9 +18,9 @@ pub fn Zone.turn(self, vector: Point) -> Point {
 
 pub fn Zone.relative(self, point: Point) -> Point { @turn(point - @corner) }
 
-// It leaves out this margin at the foot and the head, where the floor and the ceiling are.
-fn Zone.holds(self, point: Point, margin: F64) -> Bool {
-  at = @relative(point)
+// Whether a relative point is in it. It leaves out this margin at the foot and the head, where the
+// floor and the ceiling are.
+fn Zone.holds(self, at: Point, margin: F64) -> Bool {
   0.0 <= at.x <= @length and at.y.abs() < @reach and margin < at.z < @height - margin
 }
 
@@ -73,26 +74,39 @@ pub fn Zone.strips(self, scan: Scan) -> List<Strip> {
   max_distance = scan.search.max_distance
   pieces = scan.select(
     shape => is_facing(shape, @forward.perpendicular()),
-    point => @holds(point, max_distance),
+    point => @holds(@relative(point), max_distance),
   )
-  clutter = scan.clutter.filter(point => @holds(point, max_distance))
+  on_planes = pieces.flat_map(piece => piece.points.map(point => @relative(point)))
 
-  var samples = @thin(pieces.flat_map(piece => piece.points) + clutter, scan.search.seed)
+  var samples = @thin(on_planes + @clutter(scan), scan.search.seed)
   samples.sort_by(point => (strip_at(point.x), point.z))
   samples.chunks_by(point => strip_at(point.x)).flat_map(column => @layers(scan, column))
 }
 
+// Returns the clutter that may be a part of the face, relative to the zone.
+fn Zone.clutter(self, scan: Scan) -> List<Point> {
+  max_distance = scan.search.max_distance
+
+  // The zone's edge could leave a sliver of a tube, which wouldn't look round.
+  wider = Zone { ..self, reach: @reach + max_tube_width }
+  near = scan.clutter.filter_map(point => {
+    at = @relative(point)
+    if wider.holds(at, max_distance) { at } else { none }
+  })
+
+  without_tubes(near, max_distance).filter(at => @holds(at, max_distance))
+}
+
 const cells_per_strip = 128
 
-// Keeps one point of each cell at random, and makes it relative. The first in the scan's order is
+// Keeps one point of each cell at random. The first in the scan's order is
 // often one that noise moved into the cell, and those add up to a false lean.
 fn Zone.thin(self, take points: List<Point>, seed: u64) -> List<Point> {
   var rng = random.new(seed)
   rng.shuffle(edit points)
 
   var samples = List<Point>(), filled = Set<(Int, Int)>()
-  for point in points {
-    at = @relative(point)
+  for at in points {
     if filled.add((strip_at(at.x), @level_of(at, cells_per_strip))) { samples.push(at) }
   }
 

@@ -44,9 +44,11 @@ test "dust, the floor and what's out of reach are left out" {
   expect zone.strips(as_clutter(part(0.0, 0.05, 0.0) + others)) is [strip] and strip.stands_at(0.0)
 }
 
-test "tubes that cross a strip aren't solid" {
-  tubes = [0.5, 1.5, 2.5].flat_map(level => shaft(vec3(0.0, 0.05, level), east, 0.024))
-  strips = zone.strips(as_clutter(tubes))
+test "rails that cross a strip are left out, and flat straps aren't solid" {
+  feet = [0.3, 1.3, 2.3].map(level => vec3(0.0, 0.05, level))
+  expect zone.strips(as_clutter(feet.flat_map(foot => shaft(foot, east, 0.024)))).is_empty()
+
+  strips = zone.strips(as_clutter(feet.flat_map(foot => panel(foot, east, up * 0.05))))
   expect not strips.is_empty() and strips.all(strip => not strip.is_solid)
 }
 

@@ -33,15 +33,20 @@ static Solids twisted(double last_lean) {
   return solids;
 }
 
-static plumb_Verdict verdict_on(Solids solids, std::vector<Point> stations, unsigned seed) {
+struct Setup {
+  double thickness = ::thickness;
+  int rays_per_turn = 3000;
+};
+
+static plumb_Verdict verdict_on(Solids solids, std::vector<Point> stations, unsigned seed, Setup setup) {
   for (double level : {0.0, height}) solids.push_back(scanner::panel({-1, -4, level}, {14, 0, 0}, {0, 8, 0}));
   for (Point &station : stations) station.z = 1.5;
 
-  std::vector<Point> points = scanner::scan(solids, stations, 3000, seed);
+  std::vector<Point> points = scanner::scan(solids, stations, setup.rays_per_turn, seed);
   std::vector<int32_t> labels(points.size());
   plumb_Settings settings = plumb_default_settings();
   settings.search.seed = seed;
-  plumb_Member wall = plumb::wall({{0, 0}, {wall_length, 0}, thickness, 0, height});
+  plumb_Member wall = plumb::wall({{0, 0}, {wall_length, 0}, setup.thickness, 0, height});
   return plumb::check_floor(points, {wall}, settings, labels).findings.at(0).verdict;
 }
 
@@ -73,12 +78,12 @@ static bool is_right(const plumb_Verdict &verdict, Answer answer) {
 static int wrong_count = 0;
 
 static void check(const std::string &name, const Solids &solids, const std::vector<Point> &stations,
-                  unsigned seed, Answer answer) {
+                  unsigned seed, Answer answer, Setup setup = {}) {
   std::printf("%s, seed %u, from", name.c_str(), seed);
   for (Point station : stations) std::printf(" (%.3g, %.3g)", station.x, station.y);
   std::printf(": ");
 
-  bool is_wrong = !is_right(verdict_on(solids, stations, seed), answer);
+  bool is_wrong = !is_right(verdict_on(solids, stations, seed, setup), answer);
   std::puts(is_wrong ? ", which is WRONG" : "");
   wrong_count += is_wrong;
 }
@@ -119,7 +124,7 @@ static void test_a_prop_is_not_taken_for_sound_wall() {
   for (double x = 0.0686; x < 12; x += 1.48955) solids.push_back(scanner::tube({x, 0.1642, 0}, {0, 0, height}, 0.024));
   for (double level : {0.5, 1.4, 2.4}) solids.push_back(scanner::tube({0, 0.1642, level}, {12, 0, 0}, 0.024));
   solids.push_back(scanner::tube({8, 0.1642, 0}, {3, 0, 3}, 0.024));
-  check("the last 2 m is out, behind props", solids, {{1.8367, 1.0944, 0}}, 429, irregular);
+  check("the last 2 m is out, behind props", solids, {{1.8367, 1.0944, 0}}, 429, failed(0, -0.05205));
 }
 
 // Half of them are close to one end of the wall, which leaves the other end thinly scanned.
@@ -181,14 +186,52 @@ static void test_a_flat_wall_keeps_its_verdict(unsigned seed) {
   check("flat", solids, stations, seed, answer);
 }
 
+// The props on this wall's center line are just within reach of both faces.
+static void test_props_in_an_opening_are_not_measured(unsigned seed) {
+  auto part = [](double from, double to, double bottom) {
+    return box({from, -0.1, bottom}, {to - from, 0, 0}, north * 0.2, {0, 0, height - bottom});
+  };
+
+  Solids solids = part(0, 4, 0) + part(4, 7, 2.4) + part(7, 12, 0);
+  for (int i = 0; i < 10; i++) solids.push_back(scanner::tube({4.15 + 0.3 * i, 0, 0}, {0, 0, 2.4}, 0.024));
+  check("props are in an opening", solids, {{6, 2, 0}}, seed, passed(0, 0), {0.2, 2400});
+}
+
+// Props in an opening, of any size and spacing, and perhaps with rails, change nothing.
+static void test_a_propped_wall_keeps_its_verdict(unsigned seed) {
+  Dice dice{std::mt19937(seed)};
+  double size = dice.between(2, 4), from = dice.between(1, 11 - size), head = dice.between(2, 2.9);
+  bool is_out = seed % 4 == 3;
+  double offset = is_out ? dice.either_way(0.027, 0.06) : dice.between(-0.02, 0.02);
+  Solids solids = pour(0, from, 0, offset) + pour(from + size, wall_length, 0, offset) +
+                  box({from, offset - thickness / 2, head}, {size, 0, 0}, north * thickness, {0, 0, height - head});
+
+  double radius = dice.between(0.02, 0.04), pitch = dice.between(0.2, 0.45), y = dice.between(-0.17, 0.17);
+  for (double x = from + pitch / 2; x < from + size - radius; x += pitch) {
+    Point rise{dice.between(-0.015, 0.015), dice.between(-0.015, 0.015), head};
+    solids.push_back(scanner::tube({x, y + dice.between(-0.015, 0.015), 0}, rise, radius));
+  }
+
+  if (dice.toss()) {
+    for (double level : {0.4, 1.2, 1.9}) solids.push_back(scanner::tube({from, y + radius + 0.024, level}, {size, 0, 0}, 0.024));
+  }
+
+  check("propped from " + std::to_string(from), solids, {station(dice, 1)}, seed, is_out ? failed(0, offset) : passed(0, offset));
+}
+
 int main(int argc, char **argv) {
   EXPECT(argc == 3);
   test_a_wall_at_the_tolerance_passes_beside_a_sheet();
   test_a_prop_is_not_taken_for_sound_wall();
-  for (int seed = 0; seed < std::atoi(argv[1]); seed++) test_known_walls(seed);
+  for (int seed = 0; seed < std::atoi(argv[1]); seed++) {
+    test_known_walls(seed);
+    test_props_in_an_opening_are_not_measured(seed);
+  }
+
   for (int seed = 0; seed < std::atoi(argv[2]); seed++) {
     test_a_stretch_that_is_out_fails(seed);
     test_a_flat_wall_keeps_its_verdict(seed);
+    test_a_propped_wall_keeps_its_verdict(seed);
   }
 
   EXPECT(wrong_count == 0);
