@@ -1,6 +1,8 @@
 // Finds the planes and cylinders in a laser scan, and measures walls and columns against their
 // design. Lengths are in meters, and z points up.
 
+part src/promises
+
 import parallel
 import ./src/columns { Column }
 import ./src/extraction { unlabeled }
@@ -89,8 +91,9 @@ export fn check_floor(
     }
   }
 
-  // Only bad input is refused, and then the labels are left alone.
-  claim fails == (labels.size != points.size or find_problem(points, design, settings) is not none)
+  // Just the bad input is refused, for a true reason, and then the labels are left alone.
+  claim succeeds == (labels.size == points.size and is_acceptable(points, design, settings))
+  claim if fails Problem(problem) { problem.is_true_of(points, design, settings, labels.size) }
   claim if fails { labels == old labels }
 
   if labels.size != points.size { fail :wrong_label_count }

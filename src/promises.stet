@@ -1,0 +1,77 @@
+// The terms that `check_floor`'s claims use. They're written from README.md and NOTES.md, with
+// their own numbers and formulas, so that a slip in the code doesn't change them too.
+
+part of plumb
+
+spec fn is_acceptable(points: [Point], design: [Member], settings: Settings) -> Bool {
+  points.size < 1 << 31
+    and is_usable_search(settings.search)
+    and is_usable_criteria(settings.criteria)
+    and (every member in design { is_usable_member(member, settings.search) })
+    and every point in points { is_usable_point(point) }
+}
+
+// Whether a problem is really there, and names the first bad item of its kind.
+spec fn Problem.is_true_of(
+  self,
+  points: [Point],
+  design: [Member],
+  settings: Settings,
+  label_count: Int,
+) -> Bool {
+  match self {
+    :wrong_label_count => label_count != points.size
+    :too_many_points => points.size >= 1 << 31
+    :bad_search => not is_usable_search(settings.search)
+    :bad_criteria => not is_usable_criteria(settings.criteria)
+    :bad_member(index) => index < design.size
+      and not is_usable_member(design[index], settings.search)
+      and every i in 0..index { is_usable_member(design[i], settings.search) }
+    :bad_point(index) => index < points.size
+      and not is_usable_point(points[index])
+      and every i in 0..index { is_usable_point(points[i]) }
+  }
+}
+
+spec fn is_usable_search(search: Search) -> Bool {
+  is_positive(search.resolution)
+    and search.resolution >= 1e-6
+    and is_positive(search.max_distance)
+    and is_positive(search.min_radius)
+    and is_positive(search.max_radius)
+    and search.min_radius <= search.max_radius
+}
+
+spec fn is_usable_criteria(criteria: Criteria) -> Bool {
+  is_positive(criteria.max_lean)
+    and is_positive(criteria.max_offset)
+    and 0.0 < criteria.min_height_seen <= 1.0
+    and 0.0 < criteria.min_girth_seen <= 1.0
+}
+
+spec fn is_usable_member(member: Member, search: Search) -> Bool {
+  match member {
+    :column(column) => is_on_site(column.center.x)
+      and is_on_site(column.center.y)
+      and -1e9 <= column.bottom < column.top <= 1e9
+      and search.min_radius <= column.radius <= search.max_radius
+    :wall(wall) => {
+      (east, north) = (wall.end.x - wall.start.x, wall.end.y - wall.start.y)
+      is_on_site(wall.start.x)
+        and is_on_site(wall.start.y)
+        and is_on_site(wall.end.x)
+        and is_on_site(wall.end.y)
+        and (east * east + north * north).sqrt() > 0.0
+        and 0.0 < wall.thickness <= 1e9
+        and -1e9 <= wall.bottom < wall.top <= 1e9
+    }
+  }
+}
+
+spec fn is_usable_point(point: Point) -> Bool {
+  is_on_site(point.x) and is_on_site(point.y) and is_on_site(point.z)
+}
+
+// Both are false of NaN and of infinity.
+spec fn is_on_site(coordinate: F64) -> Bool { -1e9 <= coordinate <= 1e9 }
+spec fn is_positive(amount: F64) -> Bool { 0.0 < amount <= F64.max_value() }
