@@ -9,7 +9,7 @@ import ./src/extraction { unlabeled }
 import ./src/labeling { Surface, find_surfaces }
 import ./src/scan { Scan }
 import ./src/search { Search }
-import ./src/shapes { Point, is_coordinate }
+import ./src/shapes { Point, Shape, is_coordinate }
 import ./src/verdicts { Criteria, Finding }
 import ./src/walls { Wall }
 
@@ -69,7 +69,7 @@ export fn check_floor(
     every i, label in labels {
       label == unlabeled
         or (0 <= label < result.surfaces.size
-          and result.surfaces[label].shape.distance(points[i]) <= settings.search.max_distance)
+          and lies_on(points[i], result.surfaces[label].shape, settings.search.max_distance))
     }
   }
 

@@ -24,6 +24,7 @@ pub spec fn is_true_label(label: Int, point: Point, shapes: [Shape], max_distanc
 pub fn find_surfaces(points: [Point], search: Search, edit labels: [i32]) -> List<Surface> {
   require labels.size == points.size
 
+  claim every surface in result { surface.shape.has_unit_direction() }
   claim every k, surface in result { surface.point_count == labels.count(label => label == k) }
   claim every i, label in labels {
     label == unlabeled
@@ -79,6 +80,8 @@ fn nearest_shape(
 
 // Drops any shape that's left with too few points, or that its points don't determine.
 fn refit_to_points(rough: Extraction, points: [Point], labels: [i32]) -> Extraction {
+  claim every shape in result.shapes { shape.has_unit_direction() }
+
   groups = group(points, labels, rough.shapes.size)
   fits = parallel.filled_by(groups.size, i => {
     if groups[i].size < min_samples { none } else { refine(rough.shapes[i], groups[i]) }
@@ -87,6 +90,8 @@ fn refit_to_points(rough: Extraction, points: [Point], labels: [i32]) -> Extract
   var shapes = List<Shape>(), new_labels = List.filled(fits.size, unlabeled)
   for i, fit in fits {
     shape = fit else continue
+    if not shape.has_unit_direction() { panic("a fit's direction has a length of 1") }
+
     new_labels[i] = i32(shapes.size)
     shapes.push(shape)
   }

@@ -75,3 +75,25 @@ spec fn is_usable_point(point: Point) -> Bool {
 // Both are false of NaN and of infinity.
 spec fn is_on_site(coordinate: F64) -> Bool { -1e9 <= coordinate <= 1e9 }
 spec fn is_positive(amount: F64) -> Bool { 0.0 < amount <= F64.max_value() }
+
+// Whether a point is within `max_distance` of a surface. The formulas only give a distance if the
+// normal or the axis has a length of 1, so that's a part of it: with none, a plane holds every
+// point.
+spec fn lies_on(point: Point, shape: Shape, max_distance: F64) -> Bool {
+  match shape {
+    :plane(plane) => {
+      (center, normal) = (plane.center, plane.normal)
+      (x, y, z) = (point.x - center.x, point.y - center.y, point.z - center.z)
+      is_unit(normal) and (x * normal.x + y * normal.y + z * normal.z).abs() <= max_distance
+    }
+    :cylinder(cylinder) => {
+      (center, axis) = (cylinder.center, cylinder.axis)
+      (x, y, z) = (point.x - center.x, point.y - center.y, point.z - center.z)
+      along = x * axis.x + y * axis.y + z * axis.z
+      (a, b, c) = (x - axis.x * along, y - axis.y * along, z - axis.z * along)
+      is_unit(axis) and ((a * a + b * b + c * c).sqrt() - cylinder.radius).abs() <= max_distance
+    }
+  }
+}
+
+spec fn is_unit(v: Point) -> Bool { (v.x * v.x + v.y * v.y + v.z * v.z - 1.0).abs() <= 1e-9 }

@@ -34,6 +34,16 @@ pub fn Shape.distance(self, point: Point) -> F64 {
   }
 }
 
+// Whether its normal or its axis has a length of 1, without which `distance` isn't one.
+pub fn Shape.has_unit_direction(self) -> Bool {
+  direction = match self {
+    :plane(plane) => plane.normal
+    :cylinder(cylinder) => cylinder.axis
+  }
+
+  (direction.length_squared() - 1.0).abs() <= 1e-9
+}
+
 pub fn Shape.center(self) -> Point {
   match self {
     :plane(plane) => plane.center
