@@ -84,6 +84,24 @@ export fn check_floor(
       and every finding in result.findings { finding.follows(settings.criteria) }
   }
 
+  // Each finding is the one that its own member gets from this scan, whatever else is designed.
+  claim if succeeds {
+    scan = Scan.new(points, labels, result.surfaces, settings.search)
+    every i, member in design {
+      identical(result.findings[i], member.check(scan, settings.criteria))
+    }
+  }
+
+  // No wall is passed while a stretch of it is out, and one that's sound is passed.
+  claim if succeeds {
+    scan = Scan.new(points, labels, result.surfaces, settings.search)
+    every i, member in design {
+      if member is :wall(wall) {
+        (result.findings[i].verdict is :passed(_)) == wall.deserves_pass(scan, settings.criteria)
+      }
+    }
+  }
+
   // Whatever the criteria, nothing is signed off without a scan of it.
   claim if succeeds {
     every finding in result.findings {
@@ -132,6 +150,9 @@ fn Member.is_valid(self, search: Search) -> Bool {
 
 fn Member.check(self, scan: Scan, criteria: Criteria) -> Finding {
   claim if criteria.is_valid() { result.follows(criteria) }
+  claim if criteria.is_valid() and self is :wall(wall) {
+    (result.verdict is :passed(_)) == wall.deserves_pass(scan, criteria)
+  }
 
   match self {
     :column(column) => column.check(scan, criteria)

@@ -27,6 +27,9 @@ fn Wall.leftward(self) -> PlanPoint { @forward().perpendicular() }
 // Judges each face as a whole, and then by its stretches.
 pub fn Wall.check(self, scan: Scan, criteria: Criteria) -> Finding {
   claim if criteria.is_valid() { result.follows(criteria) }
+  claim if criteria.is_valid() {
+    (result.verdict is :passed(_)) == @deserves_pass(scan, criteria)
+  }
 
   // It takes the face that stands worse, or if neither was measured, the one that was seen better.
   half = @thickness / 2.0
@@ -49,6 +52,46 @@ pub fn Wall.check(self, scan: Scan, criteria: Criteria) -> Finding {
 
   parts = @measure_parts(scan, criteria, half, left) + @measure_parts(scan, criteria, -half, right)
   @judge_parts(scan, criteria, chosen, parts)
+}
+
+// A wall passes if a face does, nothing on either face is out, and it isn't on the wrong side of
+// its line.
+pub spec fn Wall.deserves_pass(self, scan: Scan, criteria: Criteria) -> Bool {
+  half = @thickness / 2.0
+  @is_sound_at(scan, criteria, half)
+    and @is_sound_at(scan, criteria, -half)
+    and (@passes_at(scan, criteria, half) and @passes_at(scan, criteria, -half)
+      or @passes_alone_at(scan, criteria, half)
+      or @passes_alone_at(scan, criteria, -half))
+}
+
+spec fn Wall.passes_at(self, scan: Scan, criteria: Criteria, side: F64) -> Bool {
+  @check_face(scan, criteria, side, side).finding.verdict is :passed(_)
+}
+
+spec fn Wall.passes_alone_at(self, scan: Scan, criteria: Criteria, side: F64) -> Bool {
+  @passes_at(scan, criteria, side)
+    and @check_face(scan, criteria, 3.0 * side, side).finding.verdict is not :failed(_)
+}
+
+// Whether a face doesn't fail as a whole, and each stretch that's found along all of it, as far out
+// as README.md says, is regular and within tolerance.
+spec fn Wall.is_sound_at(self, scan: Scan, criteria: Criteria, side: F64) -> Bool {
+  run = @end - @start
+  forward = run / run.length()
+  zone = Zone {
+    corner: Point.of(@start + forward.perpendicular() * side, @bottom),
+    forward,
+    length: run.length(),
+    height: @top - @bottom,
+    reach: min(@thickness / 2.0, max(0.1, 2.0 * criteria.max_offset)),
+  }
+
+  face = @check_face(scan, criteria, side, side)
+  face.finding.verdict is not :failed(_)
+    and every stretch in find_stretches(scan, zone, face.plane, criteria) {
+      stretch.measurement is some(measured) and measured.is_within(criteria)
+    }
 }
 
 // Returns how each stretch of a face stands, with none for one that's irregular. A face that failed
