@@ -84,6 +84,12 @@ export fn check_floor(
       and every finding in result.findings { finding.follows(settings.criteria) }
   }
 
+  // Members are measured from the caller's points, under the labels that the caller is given.
+  claim if succeeds {
+    scan = Scan.new(points, labels, result.surfaces, settings.search)
+    scan.is_made_of(points, labels, result.surfaces, settings.search)
+  }
+
   // Each finding is the one that its own member gets from this scan, whatever else is designed.
   claim if succeeds {
     scan = Scan.new(points, labels, result.surfaces, settings.search)

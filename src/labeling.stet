@@ -100,10 +100,24 @@ fn refit_to_points(rough: Extraction, points: [Point], labels: [i32]) -> Extract
   Extraction { shapes, owners }
 }
 
+// The points that have this label, in order.
+pub spec fn labeled(points: [Point], labels: [i32], wanted: Int) -> [Point] {
+  last = labels.size - 1
+  if last < 0 or last >= points.size { return [] }
+  labeled(points, labels[..last], wanted) + if labels[last] == wanted { [points[last]] } else { [] }
+}
+
 // Returns each surface's points.
 pub fn group(points: [Point], labels: [i32], surface_count: Size) -> List<List<Point>> {
+  require labels.size == points.size
+
+  claim result.size == surface_count
+  claim every k, own in result { identical(own, labeled(points, labels, k)) }
+
   var groups = List.filled(surface_count, List<Point>())
   for i, label in labels {
+    invariant every k, own in groups { identical(own, labeled(points, labels[..i], k)) }
+
     if label != unlabeled { groups[label].push(points[i]) }
   }
 

@@ -2,7 +2,7 @@
 
 import ./extraction { unlabeled }
 import ./grid { cells_per_side }
-import ./labeling { Surface, group }
+import ./labeling { Surface, group, labeled }
 import ./search { Search }
 import ./shapes { PlanPoint, Point, Shape }
 
@@ -21,6 +21,10 @@ pub fn is_facing(shape: Shape, direction: PlanPoint) -> Bool {
 }
 
 pub fn Scan.new(points: [Point], labels: [i32], surfaces: [Surface], search: Search) -> Scan {
+  require labels.size == points.size
+
+  claim result.is_made_of(points, labels, surfaces, search)
+
   var pieces = List<Piece>()
   for i, own in take group(points, labels, surfaces.size) {
     pieces.push(Piece { shape: surfaces[i].shape, points: own })
@@ -28,10 +32,34 @@ pub fn Scan.new(points: [Point], labels: [i32], surfaces: [Surface], search: Sea
 
   var clutter = List<Point>()
   for i, label in labels {
+    invariant identical(clutter, labeled(points, labels[..i], unlabeled))
+
     if label == unlabeled { clutter.push(points[i]) }
   }
 
   Scan { pieces, clutter, search }
+}
+
+// Whether it has just the caller's points, each with the surface that its label names.
+pub spec fn Scan.is_made_of(
+  self,
+  points: [Point],
+  labels: [i32],
+  surfaces: [Surface],
+  search: Search,
+) -> Bool {
+  identical(@search, search)
+    and labels.size == points.size
+    and identical(@clutter, labeled(points, labels, unlabeled))
+    and @pieces.size == surfaces.size
+    and every k, piece in @pieces {
+      identical(piece.shape, surfaces[k].shape)
+        and identical(piece.points, labeled(points, labels, k))
+    }
+}
+
+pub spec fn is_among(point: Point, points: [Point]) -> Bool {
+  any other in points { identical(other, point) }
 }
 
 // Returns the parts of the wanted surfaces that are inside a member's bounds, leaving out any that
