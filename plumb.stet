@@ -98,6 +98,12 @@ export fn check_floor(
     }
   }
 
+  // No finding says that more was seen than its own member's points show.
+  claim if succeeds {
+    scan = Scan.new(points, labels, result.surfaces, settings.search)
+    every i, member in design { member.was_seen(scan, settings.criteria, result.findings[i]) }
+  }
+
   // No wall is passed while a stretch of it is out, and one that's sound is passed.
   claim if succeeds {
     scan = Scan.new(points, labels, result.surfaces, settings.search)
@@ -156,6 +162,7 @@ fn Member.is_valid(self, search: Search) -> Bool {
 
 fn Member.check(self, scan: Scan, criteria: Criteria) -> Finding {
   claim if criteria.is_valid() { result.follows(criteria) }
+  claim @was_seen(scan, criteria, result)
   claim if criteria.is_valid() and self is :wall(wall) {
     (result.verdict is :passed(_)) == wall.deserves_pass(scan, criteria)
   }

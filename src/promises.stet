@@ -97,3 +97,10 @@ spec fn lies_on(point: Point, shape: Shape, max_distance: F64) -> Bool {
 }
 
 spec fn is_unit(v: Point) -> Bool { (v.x * v.x + v.y * v.y + v.z * v.z - 1.0).abs() <= 1e-9 }
+
+spec fn Member.was_seen(self, scan: Scan, criteria: Criteria, finding: Finding) -> Bool {
+  match self {
+    :column(column) => column.was_seen(scan, criteria, finding.seen)
+    :wall(wall) => wall.was_seen(scan, criteria, finding)
+  }
+}

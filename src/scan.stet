@@ -69,8 +69,12 @@ pub fn Scan.select(
   is_wanted: fn(Shape) -> Bool,
   is_inside: fn(Point) -> Bool,
 ) -> List<Piece> {
+  claim every part in result { part.is_cut_from(self, is_wanted, is_inside) }
+
   var parts = List<Piece>()
   for piece in @pieces {
+    invariant every part in parts { part.is_cut_from(self, is_wanted, is_inside) }
+
     if not is_wanted(piece.shape) { continue }
 
     points = piece.points.filter(point => is_inside(point))
@@ -78,6 +82,19 @@ pub fn Scan.select(
   }
 
   parts
+}
+
+pub spec fn Piece.is_cut_from(
+  self,
+  scan: Scan,
+  is_wanted: fn(Shape) -> Bool,
+  is_inside: fn(Point) -> Bool,
+) -> Bool {
+  any piece in scan.pieces {
+    is_wanted(piece.shape)
+      and identical(@shape, piece.shape)
+      and identical(@points, piece.points.filter(point => is_inside(point)))
+  }
 }
 
 // The widest gap that a surface grows across, which is also the widest that counts as seen.

@@ -1,7 +1,7 @@
 // Measures a straight wall against its design, from either or both of its faces.
 
 import ./coverage { Coverage, Sheet, Spot, coverage }
-import ./scan { Piece, Scan, is_facing }
+import ./scan { Piece, Scan, is_among, is_facing }
 import ./shapes { PlanPoint, Plane, Point, Shape, is_coordinate }
 import ./spread { Spread, centroid }
 import ./stretches { find_stretches }
@@ -31,6 +31,8 @@ pub fn Wall.check(self, scan: Scan, criteria: Criteria) -> Finding {
     (result.verdict is :passed(_)) == @deserves_pass(scan, criteria)
   }
 
+  claim @was_seen(scan, criteria, result)
+
   // It takes the face that stands worse, or if neither was measured, the one that was seen better.
   half = @thickness / 2.0
   left = @check_face(scan, criteria, near: half, designed: half)
@@ -41,6 +43,9 @@ pub fn Wall.check(self, scan: Scan, criteria: Criteria) -> Finding {
   } else {
     (right.finding, left.finding)
   }
+
+  prove @was_seen_at(scan, criteria, chosen.seen, half)
+    or @was_seen_at(scan, criteria, chosen.seen, -half)
 
   // A wall that was built on the wrong side of its line has one face just where the other should
   // be. Its second face, a thickness further on, gives it away.
@@ -77,14 +82,12 @@ spec fn Wall.passes_alone_at(self, scan: Scan, criteria: Criteria, side: F64) ->
 // Whether a face doesn't fail as a whole, and each stretch that's found along all of it, as far out
 // as README.md says, is regular and within tolerance.
 spec fn Wall.is_sound_at(self, scan: Scan, criteria: Criteria, side: F64) -> Bool {
-  run = @end - @start
-  forward = run / run.length()
   zone = Zone {
-    corner: Point.of(@start + forward.perpendicular() * side, @bottom),
-    forward,
-    length: run.length(),
+    corner: Point.of(@start + @direction().perpendicular() * side, @bottom),
+    forward: @direction(),
+    length: (@end - @start).length(),
     height: @top - @bottom,
-    reach: min(@thickness / 2.0, max(0.1, 2.0 * criteria.max_offset)),
+    reach: @stated_reach(criteria),
   }
 
   face = @check_face(scan, criteria, side, side)
@@ -92,6 +95,57 @@ spec fn Wall.is_sound_at(self, scan: Scan, criteria: Criteria, side: F64) -> Boo
     and every stretch in find_stretches(scan, zone, face.plane, criteria) {
       stretch.measurement is some(measured) and measured.is_within(criteria)
     }
+}
+
+// Whether a finding's coverage is no more than the points of one face show. Only a failed wall's
+// may be of a face that's a thickness out of place.
+pub spec fn Wall.was_seen(self, scan: Scan, criteria: Criteria, finding: Finding) -> Bool {
+  half = @thickness / 2.0
+  @was_seen_at(scan, criteria, finding.seen, half)
+    or @was_seen_at(scan, criteria, finding.seen, -half)
+    or (finding.verdict is :failed(_)
+      and (@was_seen_at(scan, criteria, finding.seen, 3.0 * half)
+        or @was_seen_at(scan, criteria, finding.seen, 3.0 * -half)))
+}
+
+spec fn Wall.was_seen_at(self, scan: Scan, criteria: Criteria, seen: Coverage, side: F64) -> Bool {
+  opaque
+
+  seen == Coverage {} or any points: List<Point> {
+    (every point in points { @owns(scan, criteria, side, point) })
+      and @is_shown(scan, criteria.min_girth_seen, seen, points)
+  }
+}
+
+spec fn Wall.is_shown(self, scan: Scan, min_girth: F64, seen: Coverage, points: [Point]) -> Bool {
+  sheet = Sheet { girth: (@end - @start).length(), height: @top - @bottom, is_ring: false }
+  spots = points.map(point => Spot { along: @along(point), up: point.z - @bottom })
+  seen.is_shown_by(spots, sheet, scan.search.resolution * 4.0, min_girth)
+}
+
+// Whether a point is inside its outline, and is labeled with a plane that's within 30 degrees of
+// this face and whose middle there is within reach of it.
+spec fn Wall.owns(self, scan: Scan, criteria: Criteria, side: F64, point: Point) -> Bool {
+  any piece in scan.pieces {
+    inside = piece.points.filter(other => @outlines(other))
+    is_among(point, inside)
+      and piece.shape is :plane(plane)
+      and plane.normal.xy().dot(@direction().perpendicular()).abs() >= 0.866
+      and ((centroid(inside).xy() - @start).dot(@direction().perpendicular()) - side).abs()
+        < @stated_reach(criteria)
+  }
+}
+
+spec fn Wall.outlines(self, point: Point) -> Bool {
+  @bottom <= point.z <= @top and 0.0 <= @along(point) <= (@end - @start).length()
+}
+
+spec fn Wall.along(self, point: Point) -> F64 { (point.xy() - @start).dot(@direction()) }
+spec fn Wall.direction(self) -> PlanPoint { (@end - @start) / (@end - @start).length() }
+
+// How far from its design README.md says that a face is looked for.
+spec fn Wall.stated_reach(self, criteria: Criteria) -> F64 {
+  min(@thickness / 2.0, max(0.1, 2.0 * criteria.max_offset))
 }
 
 // Returns how each stretch of a face stands, with none for one that's irregular. A face that failed
@@ -134,15 +188,17 @@ fn Wall.judge_parts(
   claim if whole.follows(criteria) and result.verdict is :passed(_) { is_sound }
   claim if is_sound { identical(result, whole) }
 
+  claim identical(result.seen, whole.seen)
+    or @was_seen_at(scan, criteria, result.seen, @thickness / 2.0)
+    or @was_seen_at(scan, criteria, result.seen, -(@thickness / 2.0))
+
   worst = worst_failure(parts, criteria)
   if worst is none and parts.all(part => part is not none) { return whole }
   if worst is some(measured) and whole.verdict == :failed(measured) { return whole }
 
   // Such a wall lies in several planes, and `whole` only has what was seen of the largest.
-  var views = [@thickness / 2.0, -@thickness / 2.0].map(side => {
-    pieces = @pieces_near(scan, side, @reach(criteria))
-    @seen(scan, pieces.flat_map(piece => piece.points), criteria.min_girth_seen)
-  })
+  var views =
+    [@thickness / 2.0, -(@thickness / 2.0)].map(side => @seen_of_all(scan, criteria, side))
 
   views.push(whole.seen)
   views.sort_by(seen => -seen.height - seen.girth)
@@ -153,6 +209,14 @@ fn Wall.judge_parts(
   }
 
   whole  // It was seen too little.
+}
+
+fn Wall.seen_of_all(self, scan: Scan, criteria: Criteria, side: F64) -> Coverage {
+  claim @was_seen_at(scan, criteria, result, side)
+
+  points = @pieces_near(scan, criteria, side).flat_map(piece => piece.points)
+  prove every point in points { @owns(scan, criteria, side, point) }
+  @seen(scan, points, criteria.min_girth_seen)
 }
 
 fn worst_failure(parts: [Measurement?], criteria: Criteria) -> Measurement? {
@@ -196,12 +260,14 @@ data Face { finding: Finding, plane: Plane? = none }
 // left of the center line.
 fn Wall.check_face(self, scan: Scan, criteria: Criteria, near: F64, designed: F64) -> Face {
   claim if criteria.is_valid() { result.finding.follows(criteria) }
+  claim @was_seen_at(scan, criteria, result.finding.seen, near)
 
-  pieces = @pieces_near(scan, near, @reach(criteria))
+  pieces = @pieces_near(scan, criteria, near)
   if pieces.is_empty() { return Face { finding: not_found } }
 
   (points, strays) = largest_flat_part(scan, pieces)
   seen = @seen(scan, points, criteria.min_girth_seen)
+  prove every point in points { @owns(scan, criteria, near, point) }
 
   // Most of the points are level with the scanner, so a fit to them all can miss the top.
   forward = @forward()
@@ -224,13 +290,19 @@ fn Wall.spot(self, forward: PlanPoint, point: Point) -> Spot {
 }
 
 fn Wall.seen(self, scan: Scan, points: [Point], min_girth: F64) -> Coverage {
+  claim @is_shown(scan, min_girth, result, points)
+
   forward = @forward()
   coverage(points.map(point => @spot(forward, point)), @sheet(), scan.max_gap(), min_girth)
 }
 
 // Returns the roughly parallel planes whose middles are within reach, cut to the wall's outline.
-fn Wall.pieces_near(self, scan: Scan, near: F64, reach: F64) -> List<Piece> {
-  (forward, leftward, length) = (@forward(), @leftward(), @length())
+fn Wall.pieces_near(self, scan: Scan, criteria: Criteria, near: F64) -> List<Piece> {
+  claim every piece in result {
+    every point in piece.points { @owns(scan, criteria, near, point) }
+  }
+
+  (forward, leftward, length, reach) = (@forward(), @leftward(), @length(), @reach(criteria))
   var pieces = scan.select(
     shape => is_facing(shape, leftward),
     point => @bottom <= point.z <= @top and 0.0 <= (point.xy() - @start).dot(forward) <= length,
@@ -245,10 +317,18 @@ fn Wall.pieces_near(self, scan: Scan, near: F64, reach: F64) -> List<Piece> {
 // Starts from the largest piece, and adds each other one that lies in a plane with those so far.
 // Returns their points, and the points of the rest.
 fn largest_flat_part(scan: Scan, take pieces: List<Piece>) -> (List<Point>, List<Point>) {
+  claim every point in result.0 {
+    any piece in old pieces { is_among(point, piece.points) }
+  }
+
   pieces.sort_by(piece => -piece.points.size)
 
   var points = List<Point>(), strays = List<Point>()
   for piece in pieces {
+    invariant every point in points {
+      any other in pieces { is_among(point, other.points) }
+    }
+
     size_before = points.size
     points.extend(piece.points)
     is_in_plane = size_before == 0
