@@ -6,7 +6,7 @@ part src/promises
 import parallel
 import ./src/columns { Column }
 import ./src/extraction { unlabeled }
-import ./src/labeling { Surface, find_surfaces }
+import ./src/labeling { Surface, find_surfaces, labels_for }
 import ./src/scan { Scan }
 import ./src/search { Search }
 import ./src/shapes { Point, Shape, is_coordinate }
@@ -77,6 +77,9 @@ export fn check_floor(
   claim if succeeds {
     every k, surface in result.surfaces { surface.point_count == labels.count(label => label == k) }
   }
+
+  // Only the points and the search decide the labels: not the design, nor what the array held.
+  claim if succeeds { labels == labels_for(points, settings.search) }
 
   // Each member has a finding, whose verdict follows from its numbers.
   claim if succeeds {

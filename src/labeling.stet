@@ -24,6 +24,7 @@ pub spec fn is_true_label(label: Int, point: Point, shapes: [Shape], max_distanc
 pub fn find_surfaces(points: [Point], search: Search, edit labels: [i32]) -> List<Surface> {
   require labels.size == points.size
 
+  claim labels == labels_for(points, search)
   claim every surface in result { surface.shape.has_unit_direction() }
   claim every k, surface in result { surface.point_count == labels.count(label => label == k) }
   claim every i, label in labels {
@@ -42,10 +43,29 @@ pub fn find_surfaces(points: [Point], search: Search, edit labels: [i32]) -> Lis
   tally(refined.shapes, labels)
 }
 
+// The labels that a scan gets. This only shows that nothing else has a say in them.
+pub spec fn labels_for(points: [Point], search: Search) -> [i32] {
+  cloud = Cloud.new(points, search.resolution)
+  rough = extract(cloud, search)
+  first = nearest_shapes(points, cloud, rough, search.max_distance)
+  nearest_shapes(points, cloud, refit_to_points(rough, points, first), search.max_distance)
+}
+
+spec fn nearest_shapes(
+  points: [Point],
+  cloud: Cloud,
+  found: Extraction,
+  max_distance: F64,
+) -> [i32] {
+  range_list(0, points.size)
+    .map(i => nearest_shape(cloud, found, cloud.grid.sample_of[i], points[i], max_distance))
+}
+
 fn label(points: [Point], cloud: Cloud, found: Extraction, max_distance: F64, edit labels: [i32]) {
   require labels.size == points.size
 
   claim every i, label in labels { is_true_label(label, points[i], found.shapes, max_distance) }
+  claim labels == nearest_shapes(points, cloud, found, max_distance)
 
   labels.parallel_each((i, edit label) => {
     label = nearest_shape(cloud, found, cloud.grid.sample_of[i], points[i], max_distance)
