@@ -1,7 +1,7 @@
 // Finds the planes and cylinders in a laser scan, and measures walls and columns against their
 // design. Lengths are in meters, and z points up.
 
-part src/promises
+part src/terms/floor
 
 import parallel
 import ./src/columns { Column }
