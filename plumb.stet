@@ -142,6 +142,9 @@ export fn check_floor(
 }
 
 fn find_problem(points: [Point], design: [Member], settings: Settings) -> Problem? {
+  claim (result is none) == is_acceptable(points, design, settings)
+  claim if result is some(problem) { problem.is_true_of(points, design, settings, points.size) }
+
   if points.size > max_points { return :too_many_points }
   if not settings.search.is_valid() { return :bad_search }
   if not settings.criteria.is_valid() { return :bad_criteria }

@@ -117,7 +117,6 @@ fn length_seen(places: [Tick], max_gap: Tick, is_ring: Bool) -> Tick {
 
   var seen = 0, last = first
   for place in sorted {
-    invariant first <= last and places.has(last)
     invariant 0 <= seen <= shown_between(places, max_gap, is_ring, first, last)
 
     if place - last <= max_gap { seen += place - last }

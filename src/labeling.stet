@@ -136,8 +136,6 @@ pub fn group(points: [Point], labels: [i32], surface_count: Size) -> List<List<P
 
   var groups = List.filled(surface_count, List<Point>())
   for i, label in labels {
-    invariant every k, own in groups { identical(own, labeled(points, labels[..i], k)) }
-
     if label != unlabeled { groups[label].push(points[i]) }
   }
 

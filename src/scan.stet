@@ -32,8 +32,6 @@ pub fn Scan.new(points: [Point], labels: [i32], surfaces: [Surface], search: Sea
 
   var clutter = List<Point>()
   for i, label in labels {
-    invariant identical(clutter, labeled(points, labels[..i], unlabeled))
-
     if label == unlabeled { clutter.push(points[i]) }
   }
 

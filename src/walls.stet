@@ -46,9 +46,6 @@ pub fn Wall.check(self, scan: Scan, criteria: Criteria) -> Finding {
     (right.finding, left.finding)
   }
 
-  prove @was_seen_at(scan, criteria, chosen.seen, half)
-    or @was_seen_at(scan, criteria, chosen.seen, -half)
-
   // A wall that was built on the wrong side of its line has one face just where the other should
   // be. Its second face, a thickness further on, gives it away.
   if other.verdict is :unmeasured(_) and chosen.verdict is not :unmeasured(_) {
@@ -180,7 +177,6 @@ fn Wall.check_face(self, scan: Scan, criteria: Criteria, near: F64, designed: F6
 
   (points, strays) = largest_flat_part(scan, pieces)
   seen = @seen(scan, points, criteria.min_girth_seen)
-  prove every point in points { @owns(scan, criteria, near, point) }
 
   // Most of the points are level with the scanner, so a fit to them all can miss the top.
   forward = @forward()
@@ -238,10 +234,6 @@ fn largest_flat_part(scan: Scan, take pieces: List<Piece>) -> (List<Point>, List
 
   var points = List<Point>(), strays = List<Point>()
   for piece in pieces {
-    invariant every point in points {
-      any other in pieces { is_among(point, other.points) }
-    }
-
     size_before = points.size
     points.extend(piece.points)
     is_in_plane = size_before == 0

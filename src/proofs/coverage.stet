@@ -33,6 +33,8 @@ proof fn shown_in_three_parts(
     == shown_between(places, max_gap, is_ring, 0, first)
       + shown_between(places, max_gap, is_ring, first, last)
       + shown_between(places, max_gap, is_ring, last, ticks)
+
+  // Every tick on either side of the seam is shown.
   if is_ring and seam <= max_gap {
     prove shown_between(places, max_gap, is_ring, 0, first) == first
     prove shown_between(places, max_gap, is_ring, last, ticks) == ticks - last
