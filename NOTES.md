@@ -51,7 +51,8 @@
 - A stretch that's within noise of the whole face's plane, or within 0.2 mm of it, takes that plane's
   lean and offset.
 - In a stretch, a gap of up to 0.3 m counts as seen. So does a wider one, if the face's gaps widen to
-  it gradually, as scan lines do and a row of props doesn't. Its height is counted in sixteenths.
+  it gradually, as scan lines do and a row of props doesn't. A line beside a shadow stands for the usual
+  gap. Its height is counted in sixteenths.
 - A surface is one connected piece, so a member that's cut up by shadows has several. Anything under
   80 cells of the thinned scan, or under about four cells wide, is clutter.
 - A scan that has any point that's NaN, infinite or over 1e9 m out is refused, so drop a scanner's

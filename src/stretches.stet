@@ -163,8 +163,13 @@ fn Face.flat_stretch(self, scan: Scan, span: [Strip], size: Int) -> Stretch? {
     strip = kept.remove(furthest)
     if not strip.is_solid { continue }
 
+    is_on_whole = @measure([strip], strip.profile).is_on_whole
+
+    // One line of a prop may stand within tolerance, but it has the stretch on both sides of it.
+    is_at_end = furthest == 0 or furthest == kept.size
+    is_wall = strip.is_alone and (is_on_whole or (is_at_end and @is_sound(strip)))
+
     // Noise alone can put a strip that has few points a little way out.
-    is_wall = strip.is_alone and (@is_sound(strip) or @measure([strip], strip.profile).is_on_whole)
     if is_wall and not scan.is_close_fit(:plane(plane), strip.points) { return none }
 
     dropped.insert(dropped.partition_point(other => other.number < strip.number), strip)
@@ -243,9 +248,13 @@ fn Face.is_seen(self, strips: [Strip], size: Int) -> Bool {
   F64(seen) >= @criteria.min_height_seen * F64(row_count)
 }
 
-// Counts the strips of a row, and those in the gaps that aren't shadows.
+// Counts the strips of a row, and those in the gaps that aren't shadows. Where the scan's lines are
+// far apart, the last one before a shadow stands for as much of the face as the others do.
 fn Face.length_seen(self, row: [Int]) -> Int {
-  row.size + gaps(row).sum(gap => if gap <= @max_gap { gap - 1 } else { 0 })
+  seen_gaps = gaps(row).filter(gap => gap <= @max_gap).sorted()
+  usual_gap = seen_gaps.get(seen_gaps.size / 2) else return row.size
+  run_count = row.size - seen_gaps.size
+  seen_gaps.sum() + run_count * usual_gap
 }
 
 // Whether a row runs unbroken for a stretch's length. Each strip stands for the mean gap.

@@ -122,6 +122,21 @@ test "a stretch counts however far apart the scan's lines have spread" {
   expect has_worst(faults(points, within: Zone { ..zone, length: 12.0 }), 0.0, 0.01)
 }
 
+// Returns one line of a scan, in the middle of this strip.
+fn line(strip: Int, offset: F64) -> List<Point> {
+  List.filled_by(200, i => vec3((F64(strip) + 0.5) / 20.0, offset, F64(i) / 100.0))
+}
+
+test "each of a few lines stands for the gap between them, even beside a shadow" {
+  expect has_worst(faults([50, 53, 56, 59, 75].flat_map(strip => line(strip, 0.04))), 0.04)
+  expect faults([50, 51, 52, 53, 75].flat_map(strip => line(strip, 0.04))).is_empty()
+}
+
+test "one line of a prop that's within tolerance isn't taken for sound wall" {
+  pour = [45, 48, 51, 54, 57, 66, 69, 72, 75].flat_map(strip => line(strip, -0.04))
+  expect has_worst(faults(pour + line(61, 0.015)), -0.04)
+}
+
 test "a stretch counts if its points are few and scattered" {
   expect not faults(face(0.0, 2.0) + dust(vec3(2.0, 0.04, 0.0), vec3(2.0, 0.0, 2.0), 200))
     .is_empty()

@@ -22,24 +22,42 @@ type Cell = (Int, Int, Int)
 
 // Where a rail or a brace joins a prop, the two aren't narrow. So a prop that's found in one slice
 // is taken to run on for this many above and below.
-const slices_bridged = 2
+const slices_bridged = 4
 
 fn without_props(points: [Point], max_distance: F64) -> List<Point> {
+  clusters = round_clusters(points, max_distance)
+  round = Set.of(clusters.flatten())
+
+  var on_props = Set<Cell>()
+  for cluster in clusters {
+    // A prop is round in another slice too, and the ledge under a slipped top isn't.
+    if not cluster.any(cell => slices_around(cell).any(near => near != cell and round.has(near))) {
+      continue
+    }
+
+    for cell in cluster { on_props.extend(slices_around(cell)) }
+  }
+
+  points.filter(point => not on_props.has(cell_of(point)))
+}
+
+fn slices_around(cell: Cell) -> List<Cell> {
+  List.filled_by(2 * slices_bridged + 1, i => (cell.0, cell.1, cell.2 + i - slices_bridged))
+}
+
+// Returns the cells of each thing that looks like a prop in its own slice.
+fn round_clusters(points: [Point], max_distance: F64) -> List<List<Cell>> {
   cells = points.group_by(cell_of)
-  var visited = Set<Cell>(), on_props = Set<Cell>()
+  var visited = Set<Cell>(), clusters = List<List<Cell>>()
   for start, _ in cells {
     if not visited.add(start) { continue }
 
     cluster = connected(cells, start, edit visited)
     section = cluster.flat_map(cell => copy cells.get(cell) else panic("its cells have points"))
-    if not is_prop(section, max_distance) { continue }
-
-    for (x, y, slice) in cluster {
-      for near in slice - slices_bridged..=slice + slices_bridged { on_props.add((x, y, near)) }
-    }
+    if is_prop(section, max_distance) { clusters.push(cluster) }
   }
 
-  points.filter(point => not on_props.has(cell_of(point)))
+  clusters
 }
 
 fn cell_of(point: Point) -> Cell {

@@ -140,6 +140,11 @@ static void test_a_slipped_stretch_is_caught_at_a_slant(unsigned seed) {
   expect_caught(verdict_on(long_wall(5, 7.4, 0.5, -0.024), {0.48, 0.99, 0}, 2400, seed));
 }
 
+// A line of the scan crosses the ledge under this top, and so is narrow and not flat, like a prop.
+static void test_a_ledge_is_not_taken_for_a_prop() {
+  expect_caught(verdict_on(long_wall(1.519207, 3.580968, 0.5, 0.0548), {7.7, 1.04, 0}, 2400, 58));
+}
+
 // Noise puts half of this top within max_distance of the rest, and half beyond.
 static void test_a_slip_of_about_max_distance_is_caught(unsigned seed) {
   expect_caught(verdict_on(long_wall(1.35, 3.49, 0.84, -0.0095), {6.57, 3, 0}, 2400, seed));
@@ -162,6 +167,7 @@ static void test_a_stretch_with_a_slipped_top_is_caught(unsigned seed) {
 
 int main(int argc, char **argv) {
   EXPECT(argc == 3);
+  test_a_ledge_is_not_taken_for_a_prop();
   for (int seed = 0; seed < std::atoi(argv[1]); seed++) {
     test_a_known_column_has_one_lean_from_anywhere(seed);
     test_a_known_wall_is_caught_from_anywhere(seed);

@@ -216,7 +216,9 @@ static void test_a_propped_wall_keeps_its_verdict(unsigned seed) {
     for (double level : {0.4, 1.2, 1.9}) solids.push_back(scanner::tube({from, y + radius + 0.024, level}, {size, 0, 0}, 0.024));
   }
 
-  check("propped from " + std::to_string(from), solids, {station(dice, 1)}, seed, is_out ? failed(0, offset) : passed(0, offset));
+  // From close to one end, a wall with an opening may be seen too little to be measured at all.
+  Point from_afar{dice.between(0, wall_length), dice.between(1.6, 3.8), 0};
+  check("propped from " + std::to_string(from), solids, {from_afar}, seed, is_out ? failed(0, offset) : passed(0, offset));
 }
 
 int main(int argc, char **argv) {
