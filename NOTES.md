@@ -41,8 +41,8 @@
 - A wall that's failed or irregular for a stretch reports the coverage of its better seen face, with
   all the planes there counted.
 - A stretch is measured in strips of 50 mm, so something from about 1.85 m long may count as 2 m, and
-  so may a sheet together with the sheets beside it.
-  A board that's under 1.3 times `max_distance` thick may be measured as part of the face.
+  so may a sheet together with the sheets beside it. A board that's under 1.3 times `max_distance`
+  thick may be measured as part of the face.
 - Upright and level tubes, up to 0.12 m across, are left out of a stretch, and what they hide counts
   as unseen. A tube is known by being round. So one that only a line or two of the scan hits, or that
   runs at a steep slant, may still count against the wall.
@@ -51,8 +51,8 @@
 - A stretch that's within noise of the whole face's plane, or within 0.2 mm of it, takes that plane's
   lean and offset.
 - In a stretch, a gap of up to 0.3 m counts as seen. So does a wider one, if the face's gaps widen to
-  it gradually, as scan lines do and a row of props doesn't. A line beside a shadow stands for the usual
-  gap. Its height is counted in sixteenths.
+  it gradually, as scan lines do and a row of props doesn't. A line beside a shadow stands for the
+  usual gap. Its height is counted in sixteenths.
 - A surface is one connected piece, so a member that's cut up by shadows has several. Anything under
   80 cells of the thinned scan, or under about four cells wide, is clutter.
 - A scan that has any point that's NaN, infinite or over 1e9 m out is refused, so drop a scanner's

@@ -20,11 +20,11 @@ The demo is one propped bay, scanned from one position:
     972596 points, 62 surfaces, 106163 points of clutter
     member   height  girth  verdict  lean           offset
     C1           0%    23%  UNMEASURED: too little circumference seen
-    C2          93%    39%  FAILED   2.53 mm/m S    21.0 mm SW
-    C3          84%    38%  passed   2.29 mm/m NW   14.5 mm W
+    C2          93%    39%  FAILED   2.52 mm/m S    21.0 mm SW
+    C3          84%    38%  passed   2.28 mm/m NW   14.4 mm W
     C4           0%    31%  UNMEASURED: too little circumference seen
     W1          99%    89%  FAILED   1.85 mm/m N    26.5 mm N
-    W2          95%    95%  passed   0.69 mm/m E     3.0 mm W
+    W2          95%    95%  passed   0.68 mm/m E     3.0 mm W
 
 `height` and `girth` say how much was seen. The girth is a column's circumference or a wall's
 length, and only the levels with enough of it count toward the height.
@@ -41,10 +41,15 @@ Points can't tell a wide hoarding from a misplaced pour, so there are two limits
 
 - **2 m long.** Anything that long near a face counts against the wall, apart from tubes and bands of
   under about a tenth of its height. A shorter sheet doesn't, unless it has over a tenth of the
-  face's points, or is all that was seen of a stretch.
+  face's points, runs along most of what was seen of the face, or is all that was seen of a stretch.
 - **0.1 m from the designed face.** That's how far a face is looked for. It's twice `max_offset` if
   that's more, but never over half of the wall's thickness. Anything further out counts as unseen,
   **even a misplaced pour**, so look at the girth of a wall that passed.
+
+Props and rails are told from the wall by being round, and what they hide counts as unseen. From far
+off or at a steep slant, only a line or two of the scan may hit each one. **Then a row of props can
+still be measured as a stretch,** and fail a true wall or make it irregular, as props that are tightly
+braced now and then do. Scan such a wall from nearer.
 
 You give no scanner positions, so the library doesn't know which side of a surface is solid, or what
 is hidden behind it. A wall that's a whole thickness out of place can pass if only one face was
@@ -112,35 +117,60 @@ floor that's 36 m square took about 20 seconds, in a process of 4 GB.
 
 ## What's proved
 
-For every call of `check_floor` that returns:
+For every call of `check_floor` that returns, whatever the scan:
 
-- Each label is `unlabeled` or names one reported surface, and the point is within `max_distance`
-  of that surface. The distance formula is only tested.
-- Each surface's point count is exactly the number of points with its label.
-- There are as many findings as members. One whose reported coverage is under either minimum is
-  unmeasured. A passed one has its reported lean and offset within tolerance, and a failed one
-  doesn't. Working out the coverage, lean and offset is only tested.
-- A refused call leaves the labels as they were.
+- **Labels.** Each is `unlabeled` or names one reported surface, and the point is within
+  `max_distance` of that surface, as worked out in floating point. Each surface's point count is
+  exactly the number of points with its label. Only the points and the `search` settings decide the
+  labels, and not the design, the criteria or what the array held. That any surface is found is only
+  tested.
+- **Refusals.** A call is refused exactly when the counts of points and labels differ, or a point, a
+  member or a setting is out of range. The reason that's given is true, and names the first bad point
+  or member. The labels are left as they were.
+- **Findings.** There's one for each member, in order. It's worked out from that member alone, and
+  from your points under the labels that you're given.
+- **Verdicts.** A member whose reported coverage is under either minimum is unmeasured. A passed one
+  has its reported lean and offset within tolerance, and a failed one doesn't. Working out the lean
+  and offset is only tested.
+- **Coverage.** The reported height is no more than the member's own points show, at levels where
+  they show enough of its girth. The reported girth is no more than they show at some level. Its own
+  points are between its ends, on a surface that matches its design by the limits in NOTES.md, or
+  for a failed wall, on a face that's a thickness out. Finding the axis that a column is unrolled
+  around, and the middle of a wall's plane, is only tested. So is that the girth is the median
+  level's, and that neither figure is too low.
+- **Stretches.** A wall passes exactly when a face passes as a whole, neither face fails, every
+  stretch that's found on either face is regular and within tolerance, and a lone passed face has no
+  failed one a thickness beyond it. Measuring a face, and finding and measuring its stretches, is
+  only tested.
 
-Of the step that gives a wall its verdict from its stretches: it never passes the wall if one of them
-is irregular or out of tolerance, and it leaves the finding alone if none is. Finding and measuring
-the stretches, and handing them to that step, is only tested.
+The limits and formulas that these rest on are written out a second time for the claims, in
+src/terms/, so that a slip in the code's own doesn't change both.
 
 ## What's only tested
 
-- That the surfaces are found, that scaffold tubes aren't, and that the right surfaces are matched
-  to each member. On ray-cast scans with 2 mm of noise, leans are within 0.2 mm/m of the truth and
-  offsets within 1 mm. **It hasn't been tried on a real scanner's data.**
+All of this is on simulated scans with 2 mm of noise. **It hasn't been tried on a real scanner's data.**
+
+- That the surfaces are found, and that scaffold tubes aren't. On a propped floor, leans are within
+  0.2 mm/m of the truth and offsets within 1 mm. What touches a column, such as a capital, is
+  partly fitted with it, and has put its lean out by 0.4 mm/m.
 - That a wall with 2 m or more out of tolerance isn't passed, wherever the scanner stood, and that a
-  flat wall keeps its verdict. On ray-cast scans, the worst stretch's figures are within 0.5 mm/m and
-  2 mm. A stretch that's skewed on the plan is measured only as far as the last line of the scan on it.
-- That the same seed gives the same labels, whatever the array held and on any number of threads.
-  The compiler does check that the call reads no clock, file or outside random source.
-- Which input is refused, and the C++ in hosts/cpp/.
+  flat wall keeps its verdict. The worst stretch's figures are within 0.5 mm/m and 2 mm. A stretch
+  that's skewed on the plan is measured only as far as the last line of the scan on it. One that props
+  hide from all but a few lines may count as unseen.
+- That a column, a wall or 2 m of a wall isn't passed if its top 0.4 m or more has slipped by enough
+  to make a lean of 3 mm/m, from a scanner as close as 0.8 m.
+- That props in an opening, with or without rails, don't change a wall's verdict.
+- That the labels are the same on any number of threads, which the proof takes for granted. The
+  compiler does check that the call reads no clock, file or outside random source.
+- The C++ in hosts/cpp/.
 
-Indexes and sums that aren't proved are checked at run time. If one fails, or memory runs out,
-`plumb::check_floor` throws. NOTES.md has the finer rules, and should be read before anyone relies on
-a pass.
+## What's checked at run time
 
-test/hosts.sh runs the C++ tests, slow/walls.sh runs many more walls, and slow/whole_floor.sh runs
-the largest floor.
+That each reported normal and axis has a length of 1 is checked on every call, and the proof about
+labels rests on that. So are the indexes and sums that aren't proved. If a check fails, or memory runs
+out, `plumb::check_floor` throws.
+
+NOTES.md has the finer rules, and should be read before anyone relies on a pass.
+
+test/hosts.sh runs the C++ tests, slow/walls.sh and slow/slips.sh run many more members, and
+slow/whole_floor.sh runs the largest floor.
