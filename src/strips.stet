@@ -5,7 +5,7 @@ import random
 import vectors { vec3 }
 import ./scan { Scan, is_facing, min_alignment_cosine }
 import ./shapes { PlanPoint, Plane, Point }
-import ./tubes { max_tube_width, without_tubes }
+import ./tubes { Tubes, max_tube_width }
 
 // The space in which a face is looked for, which is `reach` to either side of where it's designed.
 // `corner` is the foot of the face's start.
@@ -78,23 +78,23 @@ pub fn Zone.strips(self, scan: Scan) -> List<Strip> {
   )
   on_planes = pieces.flat_map(piece => piece.points.map(point => @relative(point)))
 
-  var samples = @thin(on_planes + @clutter(scan), scan.search.seed)
-  samples.sort_by(point => (strip_at(point.x), point.z))
-  samples.chunks_by(point => strip_at(point.x)).flat_map(column => @layers(scan, column))
-}
-
-// Returns the clutter that may be a part of the face, relative to the zone.
-fn Zone.clutter(self, scan: Scan) -> List<Point> {
-  max_distance = scan.search.max_distance
-
   // The zone's edge could leave a sliver of a tube, which wouldn't look round.
   wider = Zone { ..self, reach: @reach + max_tube_width }
-  near = scan.clutter.filter_map(point => {
+  clutter = scan.clutter.filter_map(point => {
     at = @relative(point)
     if wider.holds(at, max_distance) { at } else { none }
   })
 
-  without_tubes(near, max_distance).filter(at => @holds(at, max_distance))
+  // The front of a tube that's flush with the face has the face's label, and only its sides are
+  // clutter.
+  tubes = Tubes.among(clutter, max_distance)
+  near_tubes = tubes.widened()
+  points = on_planes.filter(at => not near_tubes.has(at))
+    + clutter.filter(at => @holds(at, max_distance) and not tubes.has(at))
+
+  var samples = @thin(points, scan.search.seed)
+  samples.sort_by(point => (strip_at(point.x), point.z))
+  samples.chunks_by(point => strip_at(point.x)).flat_map(column => @layers(scan, column))
 }
 
 const cells_per_strip = 128

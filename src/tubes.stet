@@ -4,11 +4,31 @@
 import vectors { vec3 }
 import ./shapes { Point }
 
-// Returns the points that aren't on an upright tube, or on a level one that runs along a wall.
-// They're relative to its face, with x along it and y across it.
-pub fn without_tubes(points: [Point], max_distance: F64) -> List<Point> {
-  turned = without_props(points, max_distance).map(on_its_side)
-  without_props(turned, max_distance).map(on_its_side)
+// Where the upright tubes are, and the level ones that run along a wall.
+pub type Tubes { props: Set<Cell>, rails: Set<Cell> }
+
+// The points are relative to the wall's face, with x along it and y across it.
+pub fn Tubes.among(points: [Point], max_distance: F64) -> Tubes {
+  props = find_props(points, max_distance)
+  rest = points.filter(point => not props.has(cell_of(point)))
+  Tubes { props, rails: find_props(rest.map(on_its_side), max_distance) }
+}
+
+pub fn Tubes.has(self, point: Point) -> Bool {
+  @props.has(cell_of(point)) or @rails.has(cell_of(on_its_side(point)))
+}
+
+// Returns them with a cell's width more all around.
+pub fn Tubes.widened(self) -> Tubes {
+  Tubes {
+    props: Set.of(@props.keys().flat_map(cells_around)),
+    rails: Set.of(@rails.keys().flat_map(cells_around)),
+  }
+}
+
+// Returns a cell and the eight that touch it in its slice.
+fn cells_around(cell: Cell) -> List<Cell> {
+  List.filled_by(9, i => (cell.0 + i / 3 - 1, cell.1 + i % 3 - 1, cell.2))
 }
 
 fn on_its_side(point: Point) -> Point { vec3(point.z, point.y, point.x) }
@@ -24,7 +44,7 @@ type Cell = (Int, Int, Int)
 // is taken to run on for this many above and below.
 const slices_bridged = 4
 
-fn without_props(points: [Point], max_distance: F64) -> List<Point> {
+fn find_props(points: [Point], max_distance: F64) -> Set<Cell> {
   clusters = round_clusters(points, max_distance)
   round = Set.of(clusters.flatten())
 
@@ -38,7 +58,7 @@ fn without_props(points: [Point], max_distance: F64) -> List<Point> {
     for cell in cluster { on_props.extend(slices_around(cell)) }
   }
 
-  points.filter(point => not on_props.has(cell_of(point)))
+  on_props
 }
 
 fn slices_around(cell: Cell) -> List<Cell> {
@@ -72,12 +92,8 @@ fn count_of(length: F64, size: F64) -> Int {
 fn connected(cells: Map<Cell, List<Point>>, start: Cell, edit visited: Set<Cell>) -> List<Cell> {
   var cluster: List<Cell> = [start], next = 0
   while next < cluster.size {
-    (x, y, slice) = cluster[next]
-    for dx in -1..=1 {
-      for dy in -1..=1 {
-        near = (x + dx, y + dy, slice)
-        if cells.has(near) and visited.add(near) { cluster.push(near) }
-      }
+    for near in cells_around(cluster[next]) {
+      if cells.has(near) and visited.add(near) { cluster.push(near) }
     }
 
     next += 1

@@ -1,6 +1,10 @@
 import ./scenes { east, noisy, north, origin, panel, shaft, up }
 
-fn kept(exact: [Point]) -> List<Point> { without_tubes(noisy(exact), 0.01) }
+fn kept(exact: [Point]) -> List<Point> {
+  points = noisy(exact)
+  tubes = Tubes.among(points, 0.01)
+  points.filter(point => not tubes.has(point))
+}
 
 // Returns one line of a scan, with a point every centimeter.
 fn line(x: F64, y: F64) -> List<Point> { List.filled_by(200, i => vec3(x, y, F64(i) / 100.0)) }

@@ -225,6 +225,7 @@ int main(int argc, char **argv) {
   EXPECT(argc == 3);
   test_a_wall_at_the_tolerance_passes_beside_a_sheet();
   test_a_prop_is_not_taken_for_sound_wall();
+  for (int seed : {75, 95}) test_a_propped_wall_keeps_its_verdict(seed);  // Their tubes are flush with the face.
   for (int seed = 0; seed < std::atoi(argv[1]); seed++) {
     test_known_walls(seed);
     test_props_in_an_opening_are_not_measured(seed);
