@@ -92,6 +92,26 @@ test "a slipped top counts, however few of the points it has" {
     | :unmeasured(:irregular)
 }
 
+test "a top that has slipped or bent on one face isn't cleared by the foot of the other" {
+  (slip, bend) = each((0.03, 0.0), (0.0, 0.05))
+  body = [0.1, -0.1].flat_map(side => panel(north * side, east * 1.5, up * 2.4))
+  top = panel(vec3(0.0, 0.1 + slip, 2.4), east * 1.5, up * 0.6 + north * bend)
+  wall = Wall { ..design, end: vec2(1.5, 0.0) }
+  expect wall.check(scanned(body + top), Criteria {}).verdict == :unmeasured(:irregular)
+}
+
+test "a sheet against one face doesn't stop the other from passing the wall" {
+  length = each(1.5, 3.0)
+  sheet = panel(vec3(0.2, 0.14, 0.0), east * 0.7, up * 2.4)
+  around = panel(north * 0.1, east * length, up * 3.0)
+    .filter(point => not (0.2 < point.x < 0.9 and point.z < 2.4))
+  behind = panel(north * -0.1, east * length, up * 3.0)
+
+  wall = Wall { ..design, end: vec2(length, 0.0) }
+  expect wall.check(scanned(around + sheet), Criteria {}).verdict == :unmeasured(:irregular)
+  expect wall.check(scanned(around + sheet + behind), Criteria {}).verdict is :passed(_)
+}
+
 test "a board at the top that doesn't run along the wall isn't taken for a slip" {
   board = panel(vec3(0.0, 0.12, 2.5), east * 0.3, up * 0.5)
   expect verdict_on_short(board + panel(vec3(0.3, 0.1, 2.5), east * 0.3, up * 0.5)) is :passed(_)
