@@ -13,13 +13,15 @@ struct Scene {
   std::string name;
   plumb_Member design;
   Solids solids;
+  std::vector<Point> other_stations = {};
 };
 
 static plumb_Verdict verdict_on(Scene scene, Point station, int rays_per_turn, unsigned seed) {
   for (double level : {0.0, height}) scene.solids.push_back(scanner::panel({-1, -0.6, level}, {10, 0, 0}, {0, 1.2, 0}));
   station.z = 1.5;
+  scene.other_stations.push_back(station);
 
-  std::vector<Point> points = scanner::scan(scene.solids, {station}, rays_per_turn, seed);
+  std::vector<Point> points = scanner::scan(scene.solids, scene.other_stations, rays_per_turn, seed);
   std::vector<int32_t> labels(points.size());
   plumb_Settings settings = plumb_default_settings();
   settings.search.seed = seed;
@@ -123,6 +125,32 @@ static void test_a_wall_with_a_slipped_top_is_caught(unsigned seed) {
   expect_caught(verdict_on(wall(length, top, slip), station, 2400, seed));
 }
 
+// Adds a scan from the south, where a platform hides the top.
+static Scene with_foot_of_other_face(Scene scene, double top) {
+  double length = scene.design.wall.end.x;
+  scene.solids.push_back(scanner::panel({-2, -1.2, height - top - 0.05}, {length + 4, 0, 0}, {0, 1.1, 0}));
+  scene.other_stations.push_back({length / 2, -2.5, 1.5});
+  scene.name += ", hidden from the south";
+  return scene;
+}
+
+// What one face shows isn't undone by another that shows less. Half of the tops are bent over.
+static void test_a_second_face_does_not_clear_a_wall(unsigned seed) {
+  Dice dice{std::mt19937(seed)};
+  double length = dice.between(0.3, 3), top = dice.between(0.5, 1.1), slip = draw_slip(dice, top);
+  if (dice.toss()) slip = -slip;
+
+  Scene scene = wall(length, top, slip);
+  if (dice.toss()) {
+    scene.name += " by bending";
+    scene.solids = box({0, -0.1, 0}, {length, 0, 0}, {0, 0.2, 0}, {0, 0, height - top}) +
+                   box({0, -0.1, height - top}, {length, 0, 0}, {0, 0.2, 0}, {0, 2 * slip, top});
+  }
+
+  Point station{dice.between(0, length), dice.between(1.5, 5), 0};
+  expect_caught(verdict_on(with_foot_of_other_face(scene, top), station, 2400, seed));
+}
+
 // An 8 m wall whose top has slipped only from `from` to `to`.
 static Scene long_wall(double from, double to, double top, double slip) {
   Point across{0, 0.2, 0};
@@ -179,6 +207,7 @@ int main(int argc, char **argv) {
     test_a_column_with_a_slipped_top_is_caught(seed);
     test_a_straight_column_passes_among_clutter(seed);
     test_a_wall_with_a_slipped_top_is_caught(seed);
+    test_a_second_face_does_not_clear_a_wall(seed);
     test_a_stretch_with_a_slipped_top_is_caught(seed);
   }
 
