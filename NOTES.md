@@ -34,8 +34,11 @@
 - Other planes that close to a face, such as boards and recesses, are ignored while they're under
   2 m long and have at most a tenth of the points. With more of the points, the face is irregular.
   So it is if they run along two thirds of what was seen of it, for over a tenth of its height.
-- One measured face is enough for a wall. If both are measured, the worse one is reported. If only
-  one is, and another is measured a thickness beyond it, the wall fails as being out of place.
+- One measured face is enough for a wall, unless the other is warped. That's an irregular face whose
+  points don't fit one plane, or that has such a band along it, and it makes the wall irregular. A
+  face that's irregular only for a sheet's share of its points isn't warped.
+- If both faces are measured, the worse one is reported. If only one is, and another is measured a
+  thickness beyond it, the wall fails as being out of place.
 - The worst stretch is the one whose lean or offset is the largest multiple of its tolerance. Its
   offset is at the worse end of what was seen of it. A failed stretch outranks an irregular one.
 - A wall that's failed or irregular for a stretch reports the coverage of its better seen face, with

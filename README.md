@@ -138,7 +138,7 @@ For every call of `check_floor` that returns, whatever the scan:
   for a failed wall, on a face that's a thickness out. Finding the axis that a column is unrolled
   around, and the middle of a wall's plane, is only tested. So is that the girth is the median
   level's, and that neither figure is too low.
-- **Stretches.** A wall passes exactly when a face passes as a whole, neither face fails, every
+- **Stretches.** A wall passes exactly when a face passes as a whole, neither face is failed or warped, every
   stretch that's found on either face is regular and within tolerance, and a lone passed face has no
   failed one a thickness beyond it. Measuring a face, and finding and measuring its stretches, is
   only tested.

@@ -59,7 +59,8 @@ pub fn Wall.check(self, scan: Scan, criteria: Criteria) -> Finding {
 }
 
 // Returns how each stretch of a face stands, with none for one that's irregular. A face that failed
-// as a whole is one part, unless it isn't flat and has a stretch that shows what's out.
+// as a whole is one part, unless it isn't flat and has a stretch that shows what's out. A warped
+// face is an irregular part too, since the other face may show only what's sound.
 fn Wall.measure_parts(
   self,
   scan: Scan,
@@ -76,7 +77,9 @@ fn Wall.measure_parts(
   }
 
   stretches = find_stretches(scan, zone, face.plane, criteria)
-  parts = stretches.map(stretch => stretch.measurement)
+  var parts = stretches.map(stretch => stretch.measurement)
+  if face.is_warped { parts.push(none) }
+
   :failed(whole) = face.finding.verdict else return parts
   is_flat = stretches.all(stretch => stretch.is_on_whole)
   if is_flat or worst_failure(parts, criteria) is none { [whole] } else { parts }
@@ -164,7 +167,13 @@ const max_stray_share = 0.1
 const min_band_girth = 2.0 / 3.0
 
 // A face as a whole, and the plane that it was measured from.
-data Face { finding: Finding, plane: Plane? = none }
+data Face {
+  finding: Finding,
+  plane: Plane? = none,
+
+  // Whether it's irregular in a way that a sheet against a part of it doesn't explain.
+  is_warped: Bool = false,
+}
 
 // Looks for a face at `near`, and compares it with one at `designed`. Both are distances to the
 // left of the center line.
@@ -182,12 +191,19 @@ fn Wall.check_face(self, scan: Scan, criteria: Criteria, near: F64, designed: F6
   forward = @forward()
   samples = thin(points, @sheet(), point => @spot(forward, point))
   plane = Spread.of(samples).plane() else return Face { finding: judge(seen, none, criteria) }
-  is_regular = scan.is_close_fit(:plane(plane), points)
+  is_flat = scan.is_close_fit(:plane(plane), points)
+  is_regular = is_flat
     and F64(strays.size) <= max_stray_share * F64(points.size + strays.size)
-    and @seen(scan, strays, min_band_girth * seen.girth).height <= max_stray_share
+    and not @is_band(scan, strays, seen)
 
-  measurement = if is_regular { @measure(plane, designed) } else { none }
-  Face { finding: judge(seen, measurement, criteria), plane }
+  finding = judge(seen, if is_regular { @measure(plane, designed) } else { none }, criteria)
+  is_warped = finding.verdict is :unmeasured(:irregular)
+    and (not is_flat or @is_band(scan, strays, @seen_of_all(scan, criteria, near)))
+  Face { finding, plane, is_warped }
+}
+
+fn Wall.is_band(self, scan: Scan, strays: [Point], seen: Coverage) -> Bool {
+  @seen(scan, strays, min_band_girth * seen.girth).height > max_stray_share
 }
 
 fn Wall.sheet(self) -> Sheet {

@@ -23,8 +23,8 @@ spec fn Wall.passes_alone_at(self, scan: Scan, criteria: Criteria, side: F64) ->
     and @check_face(scan, criteria, 3.0 * side, side).finding.verdict is not :failed(_)
 }
 
-// Whether a face doesn't fail as a whole, and each stretch that's found along all of it, as far out
-// as README.md says, is regular and within tolerance.
+// Whether a face isn't failed or warped as a whole, and each stretch that's found along all of it,
+// as far out as README.md says, is regular and within tolerance.
 spec fn Wall.is_sound_at(self, scan: Scan, criteria: Criteria, side: F64) -> Bool {
   zone = Zone {
     corner: Point.of(@start + @direction().perpendicular() * side, @bottom),
@@ -36,6 +36,7 @@ spec fn Wall.is_sound_at(self, scan: Scan, criteria: Criteria, side: F64) -> Boo
 
   face = @check_face(scan, criteria, side, side)
   face.finding.verdict is not :failed(_)
+    and not face.is_warped
     and every stretch in find_stretches(scan, zone, face.plane, criteria) {
       stretch.measurement is some(measured) and measured.is_within(criteria)
     }
