@@ -58,6 +58,13 @@ test "a wall on the wrong side of its line fails by the whole distance" {
     and error_of(measured.offset, vec2(0.0, shift)) < 0.001
 }
 
+test "a wall on the wrong side of its line isn't passed for having a sheet on its far face" {
+  side = each(1.0, -1.0)
+  sheet = panel(vec3(1.0, 0.35 * side, 0.0), east * 1.2, up * 2.4)
+  far = face(0.3 * side).filter(point => not (1.0 < point.x < 2.2 and point.z < 2.4))
+  expect verdict_on(face(0.1 * side) + far + sheet) == :unmeasured(:irregular)
+}
+
 test "a wall that was barely seen is unmeasured" {
   expect verdict_on(panel(north * 0.1, east * 0.95, up * 3.0)) == :unmeasured(:too_little_girth)
   expect verdict_on(panel(north * 0.1, east * 3.0, up * 1.75)) == :unmeasured(:too_little_height)
