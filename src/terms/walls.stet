@@ -18,9 +18,13 @@ spec fn Wall.passes_at(self, scan: Scan, criteria: Criteria, side: F64) -> Bool 
   @check_face(scan, criteria, side, side).finding.verdict is :passed(_)
 }
 
+// Whatever is a thickness beyond a lone face has to be in tolerance, or too little to be a face.
 spec fn Wall.passes_alone_at(self, scan: Scan, criteria: Criteria, side: F64) -> Bool {
+  beyond = @check_face(scan, criteria, 3.0 * side, side).finding
   @passes_at(scan, criteria, side)
-    and @check_face(scan, criteria, 3.0 * side, side).finding.verdict is not :failed(_)
+    and (beyond.verdict is :passed(_)
+      or not (beyond.seen.height >= criteria.min_height_seen
+        and beyond.seen.girth >= criteria.min_girth_seen))
 }
 
 // Whether a face isn't failed or warped as a whole, and each stretch that's found along all of it,
