@@ -38,7 +38,8 @@
   points don't fit one plane, or that has such a band along it, and it makes the wall irregular. A
   face that's irregular only for a sheet's share of its points isn't warped.
 - If both faces are measured, the worse one is reported. If only one is, and another is measured a
-  thickness beyond it, the wall fails as being out of place.
+  thickness beyond it, the wall fails as being out of place. If what's there was seen as well but is
+  irregular, so is the wall.
 - The worst stretch is the one whose lean or offset is the largest multiple of its tolerance. Its
   offset is at the worse end of what was seen of it. A failed stretch outranks an irregular one.
 - A wall that's failed or irregular for a stretch reports the coverage of its better seen face, with

@@ -140,7 +140,7 @@ For every call of `check_floor` that returns, whatever the scan:
   level's, and that neither figure is too low.
 - **Stretches.** A wall passes exactly when a face passes as a whole, neither face is failed or warped, every
   stretch that's found on either face is regular and within tolerance, and a lone passed face has no
-  failed one a thickness beyond it. Measuring a face, and finding and measuring its stretches, is
+  failed or irregular one a thickness beyond it. Measuring a face, and finding and measuring its stretches, is
   only tested.
 
 The limits and formulas that these rest on are written out a second time for the claims, in

@@ -46,15 +46,26 @@ pub fn Wall.check(self, scan: Scan, criteria: Criteria) -> Finding {
     (right.finding, left.finding)
   }
 
+  var parts =
+    @measure_parts(scan, criteria, half, left) + @measure_parts(scan, criteria, -half, right)
+  prove if criteria.is_valid() {
+    are_sound(parts, criteria)
+      == (@is_sound_at(scan, criteria, half, left) and @is_sound_at(scan, criteria, -half, right))
+  }
+
   // A wall that was built on the wrong side of its line has one face just where the other should
   // be. Its second face, a thickness further on, gives it away.
   if other.verdict is :unmeasured(_) and chosen.verdict is not :unmeasured(_) {
     side = if is_left { half } else { -half }
     beyond = @check_face(scan, criteria, near: 3.0 * side, designed: side).finding
     if beyond.verdict is :failed(_) { return beyond }
+    if beyond.verdict is :unmeasured(:irregular) {
+      parts.push(none)
+      prove parts[parts.size - 1] is none
+      prove not are_sound(parts, criteria)
+    }
   }
 
-  parts = @measure_parts(scan, criteria, half, left) + @measure_parts(scan, criteria, -half, right)
   @judge_parts(scan, criteria, chosen, parts)
 }
 
@@ -68,6 +79,10 @@ fn Wall.measure_parts(
   side: F64,
   face: Face,
 ) -> List<Measurement?> {
+  claim if face.finding.follows(criteria) {
+    are_sound(result, criteria) == @is_sound_at(scan, criteria, side, face)
+  }
+
   zone = Zone {
     corner: Point.of(@start + @leftward() * side, @bottom),
     forward: @forward(),
@@ -93,7 +108,7 @@ fn Wall.judge_parts(
   whole: Finding,
   parts: [Measurement?],
 ) -> Finding {
-  spec is_sound = every part in parts { part is some(measured) and measured.is_within(criteria) }
+  spec is_sound = are_sound(parts, criteria)
 
   claim if whole.follows(criteria) { result.follows(criteria) }
 

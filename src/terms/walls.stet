@@ -7,8 +7,8 @@ part of walls
 // its line.
 pub spec fn Wall.deserves_pass(self, scan: Scan, criteria: Criteria) -> Bool {
   half = @thickness / 2.0
-  @is_sound_at(scan, criteria, half)
-    and @is_sound_at(scan, criteria, -half)
+  @is_sound_at(scan, criteria, half, @check_face(scan, criteria, half, half))
+    and @is_sound_at(scan, criteria, -half, @check_face(scan, criteria, -half, -half))
     and (@passes_at(scan, criteria, half) and @passes_at(scan, criteria, -half)
       or @passes_alone_at(scan, criteria, half)
       or @passes_alone_at(scan, criteria, -half))
@@ -29,7 +29,9 @@ spec fn Wall.passes_alone_at(self, scan: Scan, criteria: Criteria, side: F64) ->
 
 // Whether a face isn't failed or warped as a whole, and each stretch that's found along all of it,
 // as far out as README.md says, is regular and within tolerance.
-spec fn Wall.is_sound_at(self, scan: Scan, criteria: Criteria, side: F64) -> Bool {
+spec fn Wall.is_sound_at(self, scan: Scan, criteria: Criteria, side: F64, face: Face) -> Bool {
+  opaque
+
   zone = Zone {
     corner: Point.of(@start + @direction().perpendicular() * side, @bottom),
     forward: @direction(),
@@ -38,12 +40,15 @@ spec fn Wall.is_sound_at(self, scan: Scan, criteria: Criteria, side: F64) -> Boo
     reach: @stated_reach(criteria),
   }
 
-  face = @check_face(scan, criteria, side, side)
   face.finding.verdict is not :failed(_)
     and not face.is_warped
     and every stretch in find_stretches(scan, zone, face.plane, criteria) {
       stretch.measurement is some(measured) and measured.is_within(criteria)
     }
+}
+
+spec fn are_sound(parts: [Measurement?], criteria: Criteria) -> Bool {
+  every part in parts { part is some(measured) and measured.is_within(criteria) }
 }
 
 // Whether a finding's coverage is no more than the points of one face show. Only a failed wall's
