@@ -86,6 +86,23 @@ test "a slipped top counts though the search left it as clutter, and a board the
   expect design.check(scan, Criteria {}) == alone
 }
 
+// Returns the east side of a column that leans east, and whose lower half is this much stouter.
+fn wrapped(lean: F64, wrapping: F64) -> List<Point> {
+  rise = (up + east * lean) * 1.5
+  (shaft(origin, rise, 0.25 + wrapping) + shaft(rise, rise, 0.25)).filter(point => point.x > 0.07)
+}
+
+test "a thin wrapping doesn't hide a lean, or make one" {
+  wrapping = each(0.005, 0.008)
+  expect verdict_on(wrapped(0.004, wrapping)) is :failed(_) | :unmeasured(:irregular)
+  expect verdict_on(wrapped(0.0, wrapping)) is :passed(_) | :unmeasured(:irregular)
+}
+
+test "a column whose girth varies is measured by its axis" {
+  expect verdict_on(wrapped(0.002, 0.003)) is :passed(measured)
+    and error_of(measured.lean, vec2(0.002, 0.0)) < 0.0004
+}
+
 test "scaffolding, a pipe, a neighbor or a raking prop isn't taken for the column" {
   other = each(
     scaffold(origin),
