@@ -1,6 +1,6 @@
-// Tests the built library on simulated scans of members whose top has slipped. A scanner's points
-// thin out with range, so from close by, the top has few of them. Its arguments are the number of
-// seeds for the known members, and the number of each kind to draw.
+// Tests the built library on simulated scans of members whose top has slipped, and of straight ones
+// that might look so. A scanner's points thin out with range, so from close by, the top has few of
+// them. Its arguments are the number of seeds for the known members, and of each kind to draw.
 #include <string>
 
 #include "expect.hpp"
@@ -44,9 +44,12 @@ static void report(const plumb_Verdict &verdict, bool is_right) {
   wrong_count += !is_right;
 }
 
+static bool is_irregular(const plumb_Verdict &verdict) {
+  return verdict.kind == plumb_Verdict_unmeasured && verdict.unmeasured == plumb_Reason_irregular;
+}
+
 static void expect_caught(const plumb_Verdict &verdict) {
-  bool is_irregular = verdict.kind == plumb_Verdict_unmeasured && verdict.unmeasured == plumb_Reason_irregular;
-  report(verdict, is_irregular || verdict.kind == plumb_Verdict_failed);
+  report(verdict, is_irregular(verdict) || verdict.kind == plumb_Verdict_failed);
 }
 
 // The lean of the line that best fits a member from end to end, for each meter that its top slips.
@@ -100,6 +103,36 @@ static void test_a_straight_column_passes_among_clutter(unsigned seed) {
   scene.solids.push_back(scanner::tube({0, 0, 0}, (lean + Point{0, 0, 1}) * height, radius));
   plumb_Verdict verdict = verdict_on(scene, {radius + dice.between(1.2, 4), 0, 0}, 3000, seed);
   report(verdict, verdict.kind == plumb_Verdict_passed && error(verdict.passed.lean, lean) < 0.0002);
+}
+
+// A column's lean is its axis's, whether it tapers or has a thin wrapping at either end. One side
+// may be too little to tell by, and two opposite sides are enough.
+static void test_a_change_of_girth_is_not_a_lean(unsigned seed) {
+  Dice dice{std::mt19937(seed)};
+  bool is_out = dice.toss(), is_tapered = dice.toss(), is_stouter_below = dice.toss();
+  double radius = dice.between(0.15, 0.5), extra = dice.between(0.002, 0.008), joint = dice.between(0.1, 0.9);
+  double angle = dice.between(0, 2 * M_PI);
+  Point lean = Point{std::cos(angle), std::sin(angle), 0} * (is_out ? dice.between(0.003, 0.005) : dice.between(0, 0.002));
+
+  Scene scene{is_tapered ? "a tapered column" : "a wrapped column", plumb::column({{0, 0}, radius, 0, height}), {}};
+  Point rise = (lean + Point{0, 0, 1}) * (height / 64);
+  for (int i = 0; i < 64; i++) {
+    double share = (is_stouter_below ? 63 - i : i) / 63.0;
+    scene.solids.push_back(scanner::tube(rise * i, rise, radius + extra * (is_tapered ? share : share > joint)));
+  }
+
+  auto is_right = [&](const plumb_Verdict &verdict, double margin) {
+    return verdict.kind == (is_out ? plumb_Verdict_failed : plumb_Verdict_passed) &&
+           error((is_out ? verdict.failed : verdict.passed).lean, lean) < margin;
+  };
+
+  Point station{radius + dice.between(1, 5), 0, 0};
+  plumb_Verdict verdict = verdict_on(scene, station, 3000, seed);
+  report(verdict, is_irregular(verdict) || is_right(verdict, 0.0008));
+
+  scene.other_stations.push_back({-station.x, 0, 1.5});
+  verdict = verdict_on(scene, station, 3000, seed);
+  report(verdict, is_right(verdict, 0.0002));
 }
 
 // A wall that runs east, whose top has slipped north.
@@ -206,6 +239,7 @@ int main(int argc, char **argv) {
   for (int seed = 0; seed < std::atoi(argv[2]); seed++) {
     test_a_column_with_a_slipped_top_is_caught(seed);
     test_a_straight_column_passes_among_clutter(seed);
+    test_a_change_of_girth_is_not_a_lean(seed);
     test_a_wall_with_a_slipped_top_is_caught(seed);
     test_a_second_face_does_not_clear_a_wall(seed);
     test_a_stretch_with_a_slipped_top_is_caught(seed);
