@@ -24,6 +24,9 @@
   a member's height, or a local bulge, isn't reported.
 - Each part of a member counts in its fit by its area, and not by its number of points. So a top
   that has slipped reads as a lean, or makes the member irregular.
+- Where a column's girth clearly varies, as with a taper or a thin wrapping, each of 32 rings is given
+  its own radius, and the figures are those of their common axis. If that would change the verdict,
+  the column is irregular. A scan from the opposite side too settles it.
 - A member is unmeasured, as irregular, if its points' root mean square distance from that fit is
   over half of `max_distance`.
 - A gap counts as seen if it's no wider than four times the resolution, and no more than a twelfth

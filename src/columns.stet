@@ -4,7 +4,7 @@ part terms/columns
 
 import math { pi, tau }
 import ./coverage { Coverage, Sheet, Spot, coverage }
-import ./fitting { refine_cylinder }
+import ./fitting { max_chance_gain, refine_axis, refine_cylinder }
 import ./scan { Scan, is_among, min_alignment_cosine }
 import ./search { Search }
 import ./shapes { Cylinder, PlanPoint, Point, Shape, is_coordinate }
@@ -42,16 +42,52 @@ pub fn Column.check(self, scan: Scan, criteria: Criteria) -> Finding {
   prove every point in points { @owns(scan, point) }
   prove @is_seen_at(scan, criteria, seen, points, cylinder)
   is_regular = fit is not none and scan.is_close_fit(:cylinder(cylinder), points)
-  judge(seen, if is_regular { @measure_evenly(scan, cylinder, points) } else { none }, criteria)
+  measurement = if is_regular { @measure_evenly(scan, criteria, cylinder, points) } else { none }
+  judge(seen, measurement, criteria)
 }
 
 // Most of the points are level with the scanner, so a fit to them all can miss a top that has
 // slipped. This fits them again, evenly thinned, and returns none if they aren't one cylinder.
-fn Column.measure_evenly(self, scan: Scan, cylinder: Cylinder, own: [Point]) -> Measurement? {
+fn Column.measure_evenly(
+  self,
+  scan: Scan,
+  criteria: Criteria,
+  cylinder: Cylinder,
+  own: [Point],
+) -> Measurement? {
   points = own + @missed_points(scan, cylinder, own)
   samples = thin(points, @sheet(), point => @spot(cylinder, point))
   even = try refine_cylinder(cylinder, samples)
-  if scan.is_close_fit(:cylinder(even), samples) { @measure(even) } else { none }
+  if scan.is_close_fit(:cylinder(even), samples) {
+    @measure_axis(criteria, even, samples)
+  } else {
+    none
+  }
+}
+
+// Seen from one side, a taper or a thin wrapping tilts a fit that has one radius. Giving each ring
+// a radius of its own cures that, but that fit is noisier, and is tilted more by a board that
+// touches the column. So it's only used if it's clearly better, and none is returned if the verdict
+// would depend on which was used.
+fn Column.measure_axis(self, criteria: Criteria, even: Cylinder, samples: [Point]) -> Measurement? {
+  rings = @rings(samples)
+  centered = try refine_axis(even, rings)
+  (before, after) = (off_center(even, rings), off_center(centered, rings))
+  plain = @measure(even)
+  if before - after <= max_chance_gain * after / F64(samples.size) { return plain }
+
+  measured = @measure(centered)
+  if measured.passes(criteria) == plain.passes(criteria) { measured } else { none }
+}
+
+// Returns the sum of the squares of the points' distances from their own rings' circles about an
+// axis.
+fn off_center(cylinder: Cylinder, rings: [List<Point>]) -> F64 {
+  rings.filter(ring => not ring.is_empty()).sum(ring => {
+    radii = ring.map(point => cylinder.spoke(point).length())
+    mean = radii.sum() / F64(radii.size)
+    radii.sum(radius => (radius - mean).powi(2))
+  })
 }
 
 fn Column.sheet(self) -> Sheet {

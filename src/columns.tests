@@ -99,7 +99,7 @@ test "a thin wrapping doesn't hide a lean, or make one" {
 }
 
 test "a column whose girth varies is measured by its axis" {
-  expect verdict_on(wrapped(0.002, 0.003)) is :passed(measured)
+  expect verdict_on(wrapped(0.002, 0.003).repeat(8), each(0..4)) is :passed(measured)
     and error_of(measured.lean, vec2(0.002, 0.0)) < 0.0004
 }
 

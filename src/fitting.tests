@@ -37,6 +37,15 @@ test "noise of 2 mm moves the fit by a fraction of a millimeter" {
   expect Shape.cylinder(cylinder).roughness(points).is_near(0.002, 1e-4)
 }
 
+test "an axis is recovered exactly from one side of rings that differ in radius" {
+  rise = vec3(0.004, -0.002, 1.0)
+  rings = [(0.0, 0.31), (1.0, 0.3), (2.0, 0.29)].map(
+    ((level, radius)) => shaft(rise * level, rise, radius, 0.33)
+  )
+  cylinder = refine_axis(rough_guess, rings + [List<Point>()]) else panic("no fit")
+  expect misalignment(cylinder.axis, rise) < 1e-6 and cylinder.spoke(origin).length() < 1e-6
+}
+
 test "points that don't determine a cylinder give none" {
   expect refine_cylinder(rough_guess, panel(east * 0.25, north * 0.2, up)) is none
   expect refine_cylinder(rough_guess, List.filled(9, east)) is none

@@ -1,6 +1,7 @@
 // Measures each stretch of a wall's face by itself. One plane for the whole face follows the part
 // that's nearest the scanner, where most of the points are, and can miss the rest.
 
+import ./fitting { max_chance_gain }
 import ./scan { Scan, min_alignment_cosine }
 import ./shapes { Plane, Point, Shape }
 import ./spread { Spread, centroid }
@@ -183,10 +184,6 @@ fn points_of(strips: [Strip]) -> List<Point> { strips.flat_map(strip => strip.po
 fn Face.is_sound(self, strip: Strip) -> Bool {
   @measure([strip], strip.profile).measurement is some(measured) and measured.passes(@criteria)
 }
-
-// Noise alone lets points fit a plane of their own better than the true one. Their sum of squares
-// falls by this many times the noise's variance about once in a million times.
-const max_chance_gain = 30.0
 
 // A few points on the edge of a sheet can move a stretch's plane by this much, however low the
 // noise.
