@@ -1,5 +1,6 @@
 import vectors { vec2, vec3 }
-import ./scenes { east, error_of, far_away, north, origin, panel, scaffold, scanned, up }
+import ./scenes { east, error_of, far_away, noisy, north, origin, panel, scaffold, scanned, up }
+import ./shapes { Cylinder }
 import ./verdicts { Verdict }
 
 // It runs east, so its faces are 0.1 to the north and the south.
@@ -97,6 +98,21 @@ test "a slipped top counts, however few of the points it has" {
   slip = each(0.013, -0.02, 0.06)
   expect verdict_on_short(panel(vec3(0.0, 0.1 + slip, 2.5), east * 0.6, up * 0.5)) is :failed(_)
     | :unmeasured(:irregular)
+}
+
+test "a slipped top counts, whatever the search took it for" {
+  length = each(0.6, 1.5, 3.0)
+  var scan = scanned(panel(north * 0.1, east * length, up * 2.5))
+  top = noisy(panel(vec3(0.0, 0.13, 2.5), east * length, up * 0.5))
+  if each(true, false) {
+    scan.clutter += top
+  } else {
+    shape = Shape.cylinder(Cylinder { center: vec3(0.0, 2.125, 2.75), axis: east, radius: 2.0 })
+    scan.pieces.push(Piece { shape, points: top })
+  }
+
+  wall = Wall { ..design, end: vec2(length, 0.0) }
+  expect wall.check(scan, Criteria {}).verdict == :unmeasured(:irregular)
 }
 
 test "a top that has slipped or bent on one face isn't cleared by the foot of the other" {
