@@ -14,6 +14,7 @@ struct Scene {
   plumb_Member design;
   Solids solids;
   std::vector<Point> other_stations = {};
+  double resolution = plumb_default_settings().search.resolution;
 };
 
 static plumb_Verdict verdict_on(Scene scene, Point station, int rays_per_turn, unsigned seed) {
@@ -25,6 +26,7 @@ static plumb_Verdict verdict_on(Scene scene, Point station, int rays_per_turn, u
   std::vector<int32_t> labels(points.size());
   plumb_Settings settings = plumb_default_settings();
   settings.search.seed = seed;
+  settings.search.resolution = scene.resolution;
   std::printf("%s, seed %u, from (%.3g, %.3g): ", scene.name.c_str(), seed, station.x, station.y);
   return plumb::check_floor(points, {scene.design}, settings, labels).findings.at(0).verdict;
 }
@@ -158,6 +160,16 @@ static void test_a_wall_with_a_slipped_top_is_caught(unsigned seed) {
   expect_caught(verdict_on(wall(length, top, slip), station, 2400, seed));
 }
 
+// A coarse search finds no plane in a small top, and leaves it as clutter or takes it for a cylinder.
+static void test_a_coarse_search_does_not_lose_a_top(unsigned seed) {
+  Dice dice{std::mt19937(seed)};
+  double length = dice.between(0.4, 2.5), top = dice.between(0.4, 0.7), slip = draw_slip(dice, top);
+  Scene scene = wall(length, top, dice.toss() ? slip : -slip);
+  scene.resolution = dice.between(0.04, std::min(length / 8, 0.1));
+  scene.name += ", at a resolution of " + std::to_string(scene.resolution);
+  expect_caught(verdict_on(scene, {dice.between(0, length), dice.between(1.5, 8), 0}, 2400, seed));
+}
+
 // Adds a scan from the south, where a platform hides the top.
 static Scene with_foot_of_other_face(Scene scene, double top) {
   double length = scene.design.wall.end.x;
@@ -229,6 +241,7 @@ static void test_a_stretch_with_a_slipped_top_is_caught(unsigned seed) {
 int main(int argc, char **argv) {
   EXPECT(argc == 3);
   test_a_ledge_is_not_taken_for_a_prop();
+  for (int seed : {16, 32, 46, 70}) test_a_coarse_search_does_not_lose_a_top(seed);  // These tops aren't found as planes.
   for (int seed = 0; seed < std::atoi(argv[1]); seed++) {
     test_a_known_column_has_one_lean_from_anywhere(seed);
     test_a_known_wall_is_caught_from_anywhere(seed);
@@ -241,6 +254,7 @@ int main(int argc, char **argv) {
     test_a_straight_column_passes_among_clutter(seed);
     test_a_change_of_girth_is_not_a_lean(seed);
     test_a_wall_with_a_slipped_top_is_caught(seed);
+    test_a_coarse_search_does_not_lose_a_top(seed);
     test_a_second_face_does_not_clear_a_wall(seed);
     test_a_stretch_with_a_slipped_top_is_caught(seed);
   }
