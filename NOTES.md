@@ -54,7 +54,9 @@
   as unseen. A tube is known by being round. So one that only a line or two of the scan hits, or that
   runs at a steep slant, may still count against the wall.
 - A stretch that has one face above another for 2 m, as a slipped top does, is irregular even if each
-  is within tolerance.
+  is within tolerance. So is a wall of any length that has such a step along two thirds of what was
+  seen of a face. Both go by all that's near the face, apart from tubes and cylinders of under 1 m in
+  radius, whether or not it was found as a plane.
 - A stretch that's within noise of the whole face's plane, or within 0.2 mm of it, takes that plane's
   lean and offset.
 - In a stretch, a gap of up to 0.3 m counts as seen. So does a wider one, if the face's gaps widen to

@@ -35,10 +35,9 @@ data Face {
   max_gap: Int,
 }
 
-// Returns the stretches that count: from each place, the shortest one that was seen well enough.
+// Returns the stretches that count: from each place, the shortest one that was seen well enough. A
+// face with a step along most of it is an irregular stretch too, however short it is.
 pub fn find_stretches(scan: Scan, zone: Zone, whole: Plane?, criteria: Criteria) -> List<Stretch> {
-  if zone.length < min_length { return [] }
-
   strips = zone.strips(scan)
   face = Face {
     zone,
@@ -50,7 +49,11 @@ pub fn find_stretches(scan: Scan, zone: Zone, whole: Plane?, criteria: Criteria)
     max_gap: rows(zone, strips).map(max_gap).max() else usual_max_gap,
   }
 
-  var stretches = List<Stretch>(), next_start = 0
+  var stretches = List<Stretch>()
+  if face.is_mostly_stepped(scan, strips) { stretches.push(irregular) }
+  if zone.length < min_length { return stretches }
+
+  var next_start = 0
   for i, strip in strips {
     for start in max(next_start, strip.number - min_strips + 1)..=strip.number {
       (span, size) = face.shortest_seen(strips[i..], start) else continue
@@ -58,7 +61,7 @@ pub fn find_stretches(scan: Scan, zone: Zone, whole: Plane?, criteria: Criteria)
 
       // Where the scan's lines are far apart, it takes one more to show a step's whole length.
       wider = before(strips[i..], start + size + face.max_gap)
-      if face.is_stepped(scan, wider) { stretches.push(irregular) }
+      if face.is_stepped(scan, wider, row => face.is_long(row)) { stretches.push(irregular) }
     }
 
     next_start = strip.number + 1
@@ -93,9 +96,16 @@ fn Face.assess(self, scan: Scan, span: [Strip], size: Int) -> Stretch? {
   if @is_irregular(span) { irregular } else { none }
 }
 
-// Whether it has one face above another for a stretch's length. Each may stand within tolerance, as
-// a wall and its slipped top do, and yet together they lean.
-fn Face.is_stepped(self, scan: Scan, span: [Strip]) -> Bool {
+// Whether the face was seen, and has a step along over two thirds of its best seen row.
+fn Face.is_mostly_stepped(self, scan: Scan, strips: [Strip]) -> Bool {
+  most = rows(@zone, strips).map(row => row.size).max() else panic("there are rows")
+  @is_seen(strips, strip_at(@zone.length))
+    and @is_stepped(scan, strips, row => 3 * row.size > 2 * most)
+}
+
+// Whether it has one face above another, and each has a long row. Each may stand within tolerance,
+// as a wall and its slipped top do, and yet together they lean.
+fn Face.is_stepped(self, scan: Scan, span: [Strip], is_long: fn([Int]) -> Bool) -> Bool {
   strips =
     span.filter(strip => strip.is_alone).flat_map(strip => strip.split(scan.search.max_distance))
   middles = strips.map(strip => centroid(strip.points))
@@ -104,7 +114,7 @@ fn Face.is_stepped(self, scan: Scan, span: [Strip]) -> Bool {
   // The lower face and the upper one both have to be long, whichever way the step goes.
   [min_step, -min_step].any(step => {
     [(step, @zone.height / 4.0), (-step, -@zone.height / 4.0)].all(((out, up)) => {
-      rows(@zone, @with_neighbor(strips, middles, out, up)).any(row => @is_long(row))
+      rows(@zone, @with_neighbor(strips, middles, out, up)).any(row => is_long(row))
     })
   })
 }

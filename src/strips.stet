@@ -68,15 +68,20 @@ pub fn Strip.split(self, max_distance: F64) -> List<Strip> {
   [Strip { ..self, points: rest }, Strip { ..self, points: step }]
 }
 
+// The search may take a narrow part of a face for a cylinder. A pipe or a duct is smaller than
+// this.
+const min_flat_radius = 1.0
+
 // Returns the strips in order of their numbers. Clutter is looked at too, since the search finds no
 // surface where the scan's lines are far apart.
 pub fn Zone.strips(self, scan: Scan) -> List<Strip> {
   max_distance = scan.search.max_distance
   pieces = scan.select(
-    shape => is_facing(shape, @forward.perpendicular()),
+    shape => is_facing(shape, @forward.perpendicular())
+      or (shape is :cylinder(cylinder) and cylinder.radius >= min_flat_radius),
     point => @holds(@relative(point), max_distance),
   )
-  on_planes = pieces.flat_map(piece => piece.points.map(point => @relative(point)))
+  on_surfaces = pieces.flat_map(piece => piece.points.map(point => @relative(point)))
 
   // The zone's edge could leave a sliver of a tube, which wouldn't look round.
   wider = Zone { ..self, reach: @reach + max_tube_width }
@@ -89,7 +94,7 @@ pub fn Zone.strips(self, scan: Scan) -> List<Strip> {
   // clutter.
   tubes = Tubes.among(clutter, max_distance)
   near_tubes = tubes.widened()
-  points = on_planes.filter(at => not near_tubes.has(at))
+  points = on_surfaces.filter(at => not near_tubes.has(at))
     + clutter.filter(at => @holds(at, max_distance) and not tubes.has(at))
 
   var samples = @thin(points, scan.search.seed)
@@ -120,7 +125,9 @@ const min_layer_share = 0.1
 // Sorts the points of one strip, which are in order of height, onto lines.
 fn Zone.layers(self, scan: Scan, column: [Point]) -> List<Strip> {
   max_distance = scan.search.max_distance
-  min_run = max(scan.max_gap(), 4.0 * @height / F64(cells_per_strip))
+
+  // However coarse the search, a band of over a tenth of the height has to be solid.
+  min_run = scan.max_gap().clamp(4.0 * @height / F64(cells_per_strip), @height / 12.0)
 
   var strips = List<Strip>(), rest = copy column
   while best_profile(rest, max_distance / 2.0) is some(profile) {

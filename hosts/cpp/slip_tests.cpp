@@ -241,7 +241,7 @@ static void test_a_stretch_with_a_slipped_top_is_caught(unsigned seed) {
 int main(int argc, char **argv) {
   EXPECT(argc == 3);
   test_a_ledge_is_not_taken_for_a_prop();
-  for (int seed : {16, 32, 46, 70}) test_a_coarse_search_does_not_lose_a_top(seed);  // These tops aren't found as planes.
+  for (int seed : {16, 32, 46, 70, 180}) test_a_coarse_search_does_not_lose_a_top(seed);  // These tops aren't found as planes.
   for (int seed = 0; seed < std::atoi(argv[1]); seed++) {
     test_a_known_column_has_one_lean_from_anywhere(seed);
     test_a_known_wall_is_caught_from_anywhere(seed);
