@@ -59,6 +59,20 @@ test "a column whose top has slipped or bent isn't passed on the strength of the
   expect verdict_on(shaft(origin, up * 2.2, 0.25) + top, each(0..3)) is not :passed(_)
 }
 
+test "a top that has slipped off the column's center counts against it, and a twin doesn't" {
+  body = shaft(origin, up * 2.5, 0.25)
+  top = shaft(up * 2.5 + each(east, -north) * each(0.26, 0.45), up * 0.5, 0.25)
+  expect verdict_on(body + top) == :unmeasured(:irregular)
+
+  twin = shaft(east * 0.53, up * 3.0, 0.25)
+  expect verdict_on(shaft(origin, up * 3.0, 0.25) + twin) is :passed(_)
+}
+
+test "the column on the floor above doesn't count, though it's set to one side" {
+  above = shaft(up * 3.0 + east * 0.3, up * 3.0, 0.25)
+  expect verdict_on(shaft(origin, up * 3.0, 0.25) + above) is :passed(_)
+}
+
 test "a top that's bent too sharply to pass for a column still counts against it" {
   top = shaft(up * 2.55, up * 0.45 + east * 0.1, 0.25)
   expect verdict_on(shaft(origin, up * 2.55, 0.25) + top, each(0..3)) == :unmeasured(:irregular)
