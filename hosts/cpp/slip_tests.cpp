@@ -89,6 +89,15 @@ static void test_a_column_with_a_slipped_top_is_caught(unsigned seed) {
   expect_caught(verdict_on(column(radius, top, slip), station, 3000, seed));
 }
 
+// However far a top has slipped, it's the column's while any of it rests on the column.
+static void test_a_column_with_a_dislodged_top_is_not_passed(unsigned seed) {
+  Dice dice{std::mt19937(seed)};
+  double radius = dice.between(0.1, 0.4), top = dice.between(0.4, 1.2), angle = dice.between(0, 2 * M_PI);
+  Point slip = Point{std::cos(angle), std::sin(angle), 0} * dice.between(0.06, 2 * radius - 0.02);
+  plumb_Verdict verdict = verdict_on(column(radius, top, slip), {3 * radius + dice.between(1, 5), 0, 0}, 3000, seed);
+  report(verdict, verdict.kind != plumb_Verdict_passed);
+}
+
 // What stands beside a column mustn't be taken for a part of it that has slipped. It stands
 // clear of the leaning column by more than max_distance, since anything nearer is labeled as column.
 static void test_a_straight_column_passes_among_clutter(unsigned seed) {
@@ -251,6 +260,7 @@ int main(int argc, char **argv) {
 
   for (int seed = 0; seed < std::atoi(argv[2]); seed++) {
     test_a_column_with_a_slipped_top_is_caught(seed);
+    test_a_column_with_a_dislodged_top_is_not_passed(seed);
     test_a_straight_column_passes_among_clutter(seed);
     test_a_change_of_girth_is_not_a_lean(seed);
     test_a_wall_with_a_slipped_top_is_caught(seed);
