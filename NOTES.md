@@ -32,7 +32,8 @@
 - A gap counts as seen if it's no wider than four times the resolution, and no more than a twelfth
   of the height or girth. Coverage is of the designed size, so a member that's built short has less.
 - A column is made of every cylinder that's within 10% of its radius and 30 degrees of upright, and
-  whose axis is inside its designed outline. Its size isn't otherwise checked.
+  whose axis is inside its designed outline. Its size isn't otherwise checked. One like that which is
+  further out, and still overlaps the rest on the plan, makes the column irregular.
 - A wall that's further out than a face is looked for is unmeasured, as not found.
 - Other planes that close to a face, such as boards and recesses, are ignored while they're under
   2 m long and have at most a tenth of the points. With more of the points, the face is irregular.

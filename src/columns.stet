@@ -41,7 +41,9 @@ pub fn Column.check(self, scan: Scan, criteria: Criteria) -> Finding {
   seen = coverage(spots, @sheet(), scan.max_gap(), criteria.min_girth_seen)
   prove every point in points { @owns(scan, point) }
   prove @is_seen_at(scan, criteria, seen, points, cylinder)
-  is_regular = fit is not none and scan.is_close_fit(:cylinder(cylinder), points)
+  is_regular = fit is not none
+    and scan.is_close_fit(:cylinder(cylinder), points)
+    and not scan.pieces.any(piece => @is_dislodged(scan, cylinder, piece.shape))
   measurement = if is_regular { @measure_evenly(scan, criteria, cylinder, points) } else { none }
   judge(seen, measurement, criteria)
 }
@@ -176,13 +178,28 @@ fn fit_most(guess: Cylinder, take points: List<Point>, max_roughness: F64) -> Cy
   none
 }
 
-// Whether it's a cylinder of about this size, roughly upright, with its axis inside the column.
+// Whether it's a cylinder like this column, with its axis inside the column.
 fn Column.could_be(self, shape: Shape) -> Bool {
   :cylinder(cylinder) = shape else return false
   level = cylinder.center.z.clamp(@bottom, @top)
+  @is_like(cylinder) and (axis_at(cylinder, level) - @center).length() < @radius
+}
+
+// Whether it's a part of the column that has slipped too far to be fitted with the rest. A neighbor
+// can't overlap the rest, as this does.
+fn Column.is_dislodged(self, scan: Scan, rest: Cylinder, shape: Shape) -> Bool {
+  :cylinder(cylinder) = shape else return false
+  overlap = rest.radius + cylinder.radius - rest.spoke(cylinder.center).length()
+  @is_like(cylinder)
+    and not @could_be(shape)
+    and @bottom < cylinder.center.z < @top
+    and overlap > scan.search.max_distance
+}
+
+// Whether it's about this size, and roughly upright.
+fn Column.is_like(self, cylinder: Cylinder) -> Bool {
   cylinder.axis.z.abs() >= min_alignment_cosine
     and (cylinder.radius - @radius).abs() <= radius_tolerance * @radius
-    and (axis_at(cylinder, level) - @center).length() < @radius
 }
 
 fn Column.measure(self, cylinder: Cylinder) -> Measurement {
