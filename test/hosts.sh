@@ -34,6 +34,14 @@ expect_site 1 '^W1 .* FAILED .* 26\.5 mm N$' dist/design.txt dist/scan.xyz
 grep C3 dist/design.txt > dist/one.txt
 expect_site 0 '^C3 .* passed ' dist/one.txt dist/scan.xyz 7
 
+# A report that can't be written isn't a pass.
+status=0
+dist/site dist/one.txt dist/scan.xyz >&- 2> dist/site.out || status=$?
+if [ "$status" != 2 ] || ! grep -q "can't write the report" dist/site.out; then
+  echo "site with no output: expected exit code 2 and a message, but got $status"
+  exit 1
+fi
+
 grep C1 dist/design.txt > dist/one.txt
 expect_site 1 '^C1 .* UNMEASURED: too little' dist/one.txt dist/scan.xyz
 
