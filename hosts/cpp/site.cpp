@@ -1,5 +1,5 @@
 // A small site program. It reads a design and a scan, and prints each member's lean and offset.
-// It exits with 0 if every member passed, 1 if any didn't, and 2 if it couldn't check them.
+// It exits with 0 if every member passed, 1 if any didn't, and 2 if it couldn't check or report.
 #include <algorithm>
 #include <charconv>
 #include <cmath>
@@ -132,6 +132,7 @@ int main(int argc, char **argv) try {
     has_all_passed &= report.findings[i].verdict.kind == plumb_Verdict_passed;
   }
 
+  if (std::fflush(stdout) != 0 || std::ferror(stdout)) throw std::runtime_error("can't write the report");
   return has_all_passed ? 0 : 1;
 } catch (const std::exception &problem) {
   std::fprintf(stderr, "site: %s\n", problem.what());
