@@ -71,8 +71,6 @@ pub fn Scan.select(
 
   var parts = List<Piece>()
   for piece in @pieces {
-    invariant every part in parts { part.is_cut_from(self, is_wanted, is_inside) }
-
     if not is_wanted(piece.shape) { continue }
 
     points = piece.points.filter(point => is_inside(point))

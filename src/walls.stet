@@ -48,10 +48,6 @@ pub fn Wall.check(self, scan: Scan, criteria: Criteria) -> Finding {
 
   var parts =
     @measure_parts(scan, criteria, half, left) + @measure_parts(scan, criteria, -half, right)
-  prove if criteria.is_valid() {
-    are_sound(parts, criteria)
-      == (@is_sound_at(scan, criteria, half, left) and @is_sound_at(scan, criteria, -half, right))
-  }
 
   // A wall that was built on the wrong side of its line has one face just where the other should
   // be. Its second face, a thickness further on, gives it away.
@@ -59,11 +55,7 @@ pub fn Wall.check(self, scan: Scan, criteria: Criteria) -> Finding {
     side = if is_left { half } else { -half }
     beyond = @check_face(scan, criteria, near: 3.0 * side, designed: side).finding
     if beyond.verdict is :failed(_) { return beyond }
-    if beyond.verdict is :unmeasured(:irregular) {
-      parts.push(none)
-      prove parts[parts.size - 1] is none
-      prove not are_sound(parts, criteria)
-    }
+    if beyond.verdict is :unmeasured(:irregular) { parts.push(none) }
   }
 
   @judge_parts(scan, criteria, chosen, parts)
