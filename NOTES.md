@@ -5,6 +5,21 @@
   of a face counts as unseen, with one exception. If just one face is measured, another is looked
   for a thickness beyond it, and fails the wall if it's seen well enough to be a whole face. That's
   the only sign of a wall on the wrong side of its line, so rule 4 keeps it.
+- **Should a wall pass when the scan shows a part of it out of reach?** It does, since that part
+  counts as unseen, though rule 5 seems to forbid it. A 10 m wall with 6 m standing 110 mm out passes
+  with a girth of 40%. One with 3 m standing a whole thickness out passes with 98%, even from both
+  sides. Scanner positions would settle these, and the one-sided wall that's a thickness out.
+- **Should a wall pass when a few lines of the scan show 2 m of it out?** Between props and at a
+  slant, so few may hit it that it counts as unseen. Calling such a wall irregular would also catch
+  more true ones, since a line or two on each prop looks the same.
+- **Should a slipped top count if it's under a tenth of a wall's height?** It doesn't, so that a
+  kicker or a band of formwork doesn't. A 6 m high wall whose top 0.5 m has slipped 50 mm passes.
+- **Should a member's size, and a wall's ends, be checked?** They aren't. A 6 m wall that's 1 m along
+  its line passes. So does a column whose top third is over 10% too narrow, wherever that part stands.
+- **Should a column that a board touches be unmeasured?** It's measured, with the board partly fitted
+  as column. One that leaned 3.3 mm/m has passed that way.
+- **Should a square column be a member of its own?** As two walls, each direction is held to the
+  tolerance by itself, so 3.4 mm/m and 28 mm on the diagonal pass.
 
 ## Rules that must always hold
 1. A point belongs to at most one surface, and lies on the surface that its label names.
@@ -38,9 +53,9 @@
 - Other planes that close to a face, such as boards and recesses, are ignored while they're under
   2 m long and have at most a tenth of the points. With more of the points, the face is irregular.
   So it is if they run along two thirds of what was seen of it, for over a tenth of its height.
-- One measured face is enough for a wall, unless the other is warped. That's an irregular face whose
-  points don't fit one plane, or that has such a band along it, and it makes the wall irregular. A
-  face that's irregular only for a sheet's share of its points isn't warped.
+- One measured face is enough for a wall, unless the other is warped, which makes the wall irregular.
+  A warped face is an irregular one whose points don't fit their plane, or that has other planes
+  along two thirds of all that was seen there. A narrower sheet doesn't warp a face.
 - If both faces are measured, the worse one is reported. If only one is, and another is measured a
   thickness beyond it, the wall fails as being out of place. If what's there was seen as well but is
   irregular, so is the wall.
@@ -67,4 +82,5 @@
   80 cells of the thinned scan, or under about four cells wide, is clutter.
 - A scan that has any point that's NaN, infinite or over 1e9 m out is refused, so drop a scanner's
   empty returns first. So is a design with a column whose radius is outside the search's range.
+  A column whose radius is at either end of that range may not be found.
 - The labels depend on the order of the points, and never on the design or the criteria.

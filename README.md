@@ -31,11 +31,12 @@ length, and only the levels with enough of it count toward the height.
 
 ## What counts against a wall
 
-Each face is judged as a whole, and so is each stretch of it that's 2 m long or more. A stretch counts
-if enough of its own height and length was seen, by your minimums, however thinly the points lie
-there. If one is out of tolerance, the wall fails with the lean and offset of its worst stretch. If
-what's there isn't one flat face, the wall may be unmeasured, as irregular. A wall that's under 2 m
-long is only judged whole, and one that was seen too little is unmeasured whatever its stretches show.
+Each face is judged as a whole, and so is each stretch of it that's 2 m long or more. A stretch
+counts if enough of its own height and length was seen, by your minimums, however thinly the points
+lie there. If one is out of tolerance, the wall fails with the lean and offset of its worst stretch.
+If what's there isn't one flat face, the wall may be unmeasured, as irregular. A step or a bend
+along most of either face does that, however true the other face looks. A wall that's under 2 m long
+is only judged whole, and one that was seen too little is unmeasured whatever its stretches show.
 
 Points can't tell a wide hoarding from a misplaced pour, so there are two limits:
 
@@ -52,13 +53,23 @@ still be measured as a stretch,** and fail a true wall or make it irregular, as 
 braced now and then do. Scan such a wall from nearer.
 
 You give no scanner positions, so the library doesn't know which side of a surface is solid, or what
-is hidden behind it. A wall that's a whole thickness out of place can pass if only one face was
-scanned, and so can an upright sheet that stands where a face should be and hides nearly all of it.
-The other way around, a hoarding that's about a thickness in front of the only measured face fails
-the wall, if it's large enough to be taken for the second face of a misplaced one.
+is hidden behind it. A wall that's a thickness out of place, give or take `max_offset`, can pass if
+only one face was scanned. If just a part of it is that far out, **it can pass from both sides, with
+a full girth.** An upright sheet that stands where a face should be, and hides nearly all of it,
+can pass too. The other way around, a hoarding that's about a thickness in front of the only measured
+face counts against the wall, if it's large enough to be taken for the second face of a misplaced one.
 
 Members are taken to be designed upright, walls straight and columns round. A square column can be
-given as two walls.
+given as two walls, and then each direction is held to the tolerances by itself.
+
+## What counts against a column
+
+A column is judged by its axis. It's irregular if its parts don't make one straight cylinder, as when
+its top has slipped a long way. A taper or a thin wrapping looks like a lean from one side, so it's
+irregular too if that could change its verdict. Scan it from the opposite side as well.
+
+Take away anything that touches a column. A board that's within `max_distance` is partly fitted with
+it, and **can put its lean out by nearly 3 mm/m.**
 
 ## Call it
 
@@ -131,17 +142,20 @@ For every call of `check_floor` that returns, whatever the scan:
   from your points under the labels that you're given.
 - **Verdicts.** A member whose reported coverage is under either minimum is unmeasured. A passed one
   has its reported lean and offset within tolerance, and a failed one doesn't. Working out the lean
-  and offset is only tested.
+  and offset, and telling that a member is irregular, are only tested.
 - **Coverage.** The reported height is no more than the member's own points show, at levels where
-  they show enough of its girth. The reported girth is no more than they show at some level. Its own
-  points are between its ends, on a surface that matches its design by the limits in NOTES.md, or
-  for a failed wall, on a face that's a thickness out. Finding the axis that a column is unrolled
-  around, and the middle of a wall's plane, is only tested. So is that the girth is the median
-  level's, and that neither figure is too low.
-- **Stretches.** A wall passes exactly when a face passes as a whole, neither face is failed or warped, every
-  stretch that's found on either face is regular and within tolerance, and a lone passed face has no
-  failed or irregular one a thickness beyond it. Measuring a face, and finding and measuring its stretches, is
-  only tested.
+  they show enough of its girth. The reported girth is no more than they show at some level. A gap
+  between points counts as seen, up to four times `resolution`. Its own points are between its ends,
+  on a surface that matches its design by the limits in NOTES.md, or for a failed wall, on a face
+  that's a thickness out. Finding the axis that a column is unrolled around, and the middle of a
+  wall's plane, is only tested. So is that the girth is the median level's, and that neither figure
+  is too low.
+- **Walls.** A wall passes exactly when all of these hold:
+  - A face passes as a whole, and neither face fails or is found to be stepped or bent.
+  - Every stretch that's found on either face is regular and within tolerance.
+  - If only one face passes, no failed or irregular face is found a thickness beyond it.
+
+  Measuring a face, and finding its steps, bends and stretches, are only tested.
 
 The limits and formulas that these rest on are written out a second time for the claims, in
 src/terms/, so that a slip in the code's own doesn't change both.
@@ -151,14 +165,18 @@ src/terms/, so that a slip in the code's own doesn't change both.
 All of this is on simulated scans with 2 mm of noise. **It hasn't been tried on a real scanner's data.**
 
 - That the surfaces are found, and that scaffold tubes aren't. On a propped floor, leans are within
-  0.2 mm/m of the truth and offsets within 1 mm. What touches a column, such as a capital, is
-  partly fitted with it, and has put its lean out by 0.4 mm/m.
+  0.2 mm/m of the truth and offsets within 1 mm. A capital is partly fitted with its column, and
+  has put its lean out by 0.4 mm/m.
+- That a taper or a wrapping of up to 8 mm doesn't give a column the wrong verdict, and that its lean
+  is within 0.8 mm/m from one side and 0.2 mm/m from two.
 - That a wall with 2 m or more out of tolerance isn't passed, wherever the scanner stood, and that a
   flat wall keeps its verdict. The worst stretch's figures are within 0.5 mm/m and 2 mm. A stretch
   that's skewed on the plan is measured only as far as the last line of the scan on it. One that props
   hide from all but a few lines may count as unseen.
 - That a column, a wall or 2 m of a wall isn't passed if its top 0.4 m or more has slipped by enough
-  to make a lean of 3 mm/m, from a scanner as close as 0.8 m.
+  to make a lean of 3 mm/m, from a scanner as close as 0.8 m. The members are 3.2 m high. A wall's top
+  is still within reach, and a column's still rests on it. A top that's bent over by only about 20 mm
+  has been missed, now and then, where boards hid parts of the wall.
 - That props in an opening, with or without rails, don't change a wall's verdict.
 - That the labels are the same on any number of threads, which the proof takes for granted. The
   compiler does check that the call reads no clock, file or outside random source.
