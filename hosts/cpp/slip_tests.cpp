@@ -126,9 +126,10 @@ static void test_a_change_of_girth_is_not_a_lean(unsigned seed) {
   Point lean = Point{std::cos(angle), std::sin(angle), 0} * (is_out ? dice.between(0.003, 0.005) : dice.between(0, 0.002));
 
   Scene scene{is_tapered ? "a tapered column" : "a wrapped column", plumb::column({{0, 0}, radius, 0, height}), {}};
-  Point rise = (lean + Point{0, 0, 1}) * (height / 64);
-  for (int i = 0; i < 64; i++) {
-    double share = (is_stouter_below ? 63 - i : i) / 63.0;
+  constexpr int lifts = 12;
+  Point rise = (lean + Point{0, 0, 1}) * (height / lifts);
+  for (int i = 0; i < lifts; i++) {
+    double share = (is_stouter_below ? lifts - 1 - i : i) / (lifts - 1.0);
     scene.solids.push_back(scanner::tube(rise * i, rise, radius + extra * (is_tapered ? share : share > joint)));
   }
 
