@@ -16,8 +16,6 @@
   kicker or a band of formwork doesn't. A 6 m high wall whose top 0.5 m has slipped 50 mm passes.
 - **Should a member's size, and a wall's ends, be checked?** They aren't. A 6 m wall that's 1 m along
   its line passes. So does a column whose top third is over 10% too narrow, wherever that part stands.
-- **Should a column that a board touches be unmeasured?** It's measured, with the board partly fitted
-  as column. One that leaned 3.3 mm/m has passed that way.
 - **Should a square column be a member of its own?** As two walls, each direction is held to the
   tolerance by itself, so 3.4 mm/m and 28 mm on the diagonal pass.
 
@@ -32,6 +30,8 @@
 6. A wall that's true, and was seen well enough, passes. README.md says what counts against one.
 7. The same scan, settings and seed give the same labels.
 8. A call that's refused leaves the caller's labels as they were.
+9. A board never gets a column passed that leans more than 0.5 mm/m over the tolerance, within the
+   limits that README.md gives.
 
 ## Other rules
 - Lean and offset come from one cylinder or plane, fitted to the member's points between its bottom
@@ -42,6 +42,9 @@
 - Where a column's girth clearly varies, as with a taper or a thin wrapping, each of 32 rings is given
   its own radius, and the figures are those of their common axis. If that would change the verdict,
   the column is irregular. A scan from the opposite side too settles it.
+- Whatever stands out from a column's ring by about 1 mm more than noise explains is left out as a
+  board, even if it's a prop or a wall. It keeps its label, and still counts in the reported coverage.
+  If leaving it out moves the figures by no more than 0.2 mm/m and 0.8 mm, it's kept in them.
 - A member is unmeasured, as irregular, if its points' root mean square distance from that fit is
   over half of `max_distance`.
 - A gap counts as seen if it's no wider than four times the resolution, and no more than a twelfth

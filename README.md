@@ -68,8 +68,15 @@ A column is judged by its axis. It's irregular if its parts don't make one strai
 its top has slipped a long way. A taper or a thin wrapping looks like a lean from one side, so it's
 irregular too if that could change its verdict. Scan it from the opposite side as well.
 
-Take away anything that touches a column. A board that's within `max_distance` is partly fitted with
-it, and **can put its lean out by nearly 3 mm/m.**
+A board on a column or near it stands out from the column's round rings, and is left out of the
+figures. If they change without it, the column is irregular unless enough of it is bare and its
+verdict is the same either way. Take the board away, and scan it again. There are two limits:
+
+- **3 mm thick,** at 2 mm of noise. A thinner board may not show above the noise, and has put a lean
+  out by 0.7 mm/m.
+- Narrow boards that stand almost side by side make a round casing, and count as a wrapping.
+
+A column that's several millimeters out of round can look boarded, and so be irregular.
 
 ## Call it
 
@@ -169,6 +176,9 @@ All of this is on simulated scans with 2 mm of noise. **It hasn't been tried on 
   has put its lean out by 0.4 mm/m.
 - That a taper or a wrapping of up to 8 mm doesn't give a column the wrong verdict, and that its lean
   is within 0.8 mm/m from one side and 0.2 mm/m from two.
+- That a column with one or two boards, each 3 mm thick or more, is unmeasured or else within
+  0.5 mm/m and 2 mm of the truth, and that a board that's 25 mm clear doesn't make it irregular. With a
+  ring of boards, 2 of 1,000 were just outside those figures.
 - That a wall with 2 m or more out of tolerance isn't passed, wherever the scanner stood, and that a
   flat wall keeps its verdict. The worst stretch's figures are within 0.5 mm/m and 2 mm. A stretch
   that's skewed on the plan is measured only as far as the last line of the scan on it. One that props
@@ -190,5 +200,5 @@ out, `plumb::check_floor` throws.
 
 NOTES.md has the finer rules, and should be read before anyone relies on a pass.
 
-test/hosts.sh runs the C++ tests, slow/walls.sh and slow/slips.sh run many more members, and
-slow/whole_floor.sh runs the largest floor.
+test/hosts.sh runs the C++ tests. slow/walls.sh, slow/slips.sh and slow/boards.sh run many more
+members, and slow/whole_floor.sh runs the largest floor.

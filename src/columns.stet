@@ -3,6 +3,7 @@
 part terms/columns
 
 import math { pi, tau }
+import ./boards { bare_points }
 import ./coverage { Coverage, Sheet, Spot, coverage }
 import ./fitting { max_chance_gain, refine_axis, refine_cylinder }
 import ./scan { Scan, is_among, min_alignment_cosine }
@@ -44,8 +45,36 @@ pub fn Column.check(self, scan: Scan, criteria: Criteria) -> Finding {
   is_regular = fit is not none
     and scan.is_close_fit(:cylinder(cylinder), points)
     and not scan.pieces.any(piece => @is_dislodged(scan, cylinder, piece.shape))
-  measurement = if is_regular { @measure_evenly(scan, criteria, cylinder, points) } else { none }
+  measurement = if is_regular { @measure_bare(scan, criteria, cylinder, points) } else { none }
   judge(seen, measurement, criteria)
+}
+
+// Figures that are this close are the same, for a surveyor's purposes.
+const same_lean = 0.0002
+const same_offset = 0.0008
+
+// Measures it without the boards that are on it. What they hide is unseen, and what's left out may
+// be a part of the column. So if they change the figures, it returns none unless enough of the
+// column is bare, and the verdict is the same either way.
+fn Column.measure_bare(
+  self,
+  scan: Scan,
+  criteria: Criteria,
+  cylinder: Cylinder,
+  own: [Point],
+) -> Measurement? {
+  points = own + @missed_points(scan, cylinder, own)
+  whole = try @measure_evenly(scan, criteria, cylinder, points)
+  bare = bare_points(scan, cylinder, points)
+  measured = try @measure_evenly(scan, criteria, cylinder, bare)
+  is_same = measured.lean.distance(whole.lean) <= same_lean
+    and measured.offset.distance(whole.offset) <= same_offset
+  if is_same { return whole }
+
+  spots = bare.map(point => @spot(cylinder, point))
+  seen = coverage(spots, @sheet(), scan.max_gap(), criteria.min_girth_seen)
+  is_seen = judge(seen, measured, criteria).verdict is not :unmeasured(_)
+  if is_seen and measured.passes(criteria) == whole.passes(criteria) { measured } else { none }
 }
 
 // Most of the points are level with the scanner, so a fit to them all can miss a top that has
@@ -55,9 +84,8 @@ fn Column.measure_evenly(
   scan: Scan,
   criteria: Criteria,
   cylinder: Cylinder,
-  own: [Point],
+  points: [Point],
 ) -> Measurement? {
-  points = own + @missed_points(scan, cylinder, own)
   samples = thin(points, @sheet(), point => @spot(cylinder, point))
   even = try refine_cylinder(cylinder, samples)
   if scan.is_close_fit(:cylinder(even), samples) {

@@ -117,6 +117,28 @@ test "a column whose girth varies is measured by its axis" {
     and error_of(measured.lean, vec2(0.002, 0.0)) < 0.0004
 }
 
+// Returns the east half of a column that leans east, with a 6 mm board on it up to this level.
+fn boarded(lean: F64, top: F64, turn: F64 = 0.5) -> List<Point> {
+  rise = up + east * lean
+  around = shaft(origin, rise * 3.0, 0.25).filter(point => {
+    point.y.atan2(point.x).abs() < pi * turn and not (point.y.abs() < 0.05 and point.z < top)
+  })
+
+  around + panel(vec3(0.256, -0.05, 0.0), north * 0.1, rise * top)
+}
+
+test "a column is measured without the board that's on it" {
+  lean = each(0.0, 0.0015)
+  expect verdict_on(boarded(lean, each(1.0, 3.0)).repeat(4)) is :passed(measured)
+    and error_of(measured.lean, vec2(lean, 0.0)) < 0.0003
+    and measured.offset.amount < 0.001
+}
+
+test "a column is irregular if its board would change the verdict, or leaves too little bare" {
+  expect verdict_on(boarded(0.003, 1.5).repeat(4)) == :unmeasured(:irregular)
+  expect verdict_on(boarded(0.0, 3.0, turn: 0.38).repeat(4)) == :unmeasured(:irregular)
+}
+
 test "scaffolding, a pipe, a neighbor or a raking prop isn't taken for the column" {
   other = each(
     scaffold(origin),

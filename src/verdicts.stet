@@ -31,6 +31,10 @@ pub fn Deviation.of(vector: PlanPoint) -> Deviation {
   Deviation { amount: vector.length(), toward: vector.normalize_or_zero() }
 }
 
+pub fn Deviation.distance(self, other: Deviation) -> F64 {
+  (@toward * @amount - other.toward * other.amount).length()
+}
+
 pub data Measurement {
   // How far it moves sideways for each meter that it rises.
   lean: Deviation,
