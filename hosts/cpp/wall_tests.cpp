@@ -1,91 +1,11 @@
 // Tests the built library on simulated scans of a 12 m wall that was cast in several pours. Its
 // arguments are the number of seeds for the known walls, and the number of each kind to draw.
-#include <string>
-
-#include "expect.hpp"
-
-using plumb::Point;
-
-constexpr double wall_length = 12, thickness = 0.25, height = 3.2;
-constexpr Point north{0, 1, 0};
-
-// The four sides and the top of a slab that runs east. `south` is where its south face's foot is.
-static Solids slab(double from, double to, double south, double depth, Point rise) {
-  Point corner{from, south, 0}, along{to - from, 0, 0}, across = north * depth;
-  return {scanner::panel(corner, along, rise), scanner::panel(corner + across, along, rise),
-          scanner::panel(corner, across, rise), scanner::panel(corner + along, across, rise),
-          scanner::panel(corner + rise, along, across)};
-}
-
-// A length of the wall. Its lean and offset are toward the north.
-static Solids pour(double from, double to, double lean = 0, double offset = 0) {
-  return slab(from, to, offset - thickness / 2, thickness, Point{0, lean, 1} * height);
-}
-
-// An upright sheet that's 20 mm thick and 2.4 m high, this far clear of the north face.
-static Solids sheet(double from, double to, double clearance) {
-  return slab(from, to, thickness / 2 + clearance, 0.02, {0, 0, 2.4});
-}
+#include "walls.hpp"
 
 static Solids twisted(double last_lean) {
   Solids solids;
   for (int i = 0; i < 120; i++) solids = solids + pour(i / 10.0, (i + 1) / 10.0, last_lean * (i + 0.5) / 120);
   return solids;
-}
-
-struct Setup {
-  double thickness = ::thickness;
-  int rays_per_turn = 3000;
-};
-
-static plumb_Verdict verdict_on(Solids solids, std::vector<Point> stations, unsigned seed, Setup setup) {
-  for (double level : {0.0, height}) solids.push_back(scanner::panel({-1, -4, level}, {14, 0, 0}, {0, 8, 0}));
-  for (Point &station : stations) station.z = 1.5;
-
-  std::vector<Point> points = scanner::scan(solids, stations, setup.rays_per_turn, seed);
-  std::vector<int32_t> labels(points.size());
-  plumb_Settings settings = plumb_default_settings();
-  settings.search.seed = seed;
-  plumb_Member wall = plumb::wall({{0, 0}, {wall_length, 0}, setup.thickness, 0, height});
-  return plumb::check_floor(points, {wall}, settings, labels).findings.at(0).verdict;
-}
-
-// What a wall's verdict has to be. The figures are toward the north.
-struct Answer {
-  decltype(plumb_Verdict::kind) kind;
-  double lean, lean_margin, offset, offset_margin;
-};
-
-constexpr Answer irregular{plumb_Verdict_unmeasured, 0, 0, 0, 0};
-static Answer passed(double lean, double offset) { return {plumb_Verdict_passed, lean, 0.0002, offset, 0.001}; }
-static Answer failed(double lean, double offset, double lean_margin = 0.0005) {
-  return {plumb_Verdict_failed, lean, lean_margin, offset, 0.002};
-}
-
-static bool is_right(const plumb_Verdict &verdict, Answer answer) {
-  if (verdict.kind == plumb_Verdict_unmeasured) {
-    std::printf("unmeasured");
-    return answer.kind == plumb_Verdict_unmeasured && verdict.unmeasured == plumb_Reason_irregular;
-  }
-
-  bool is_passed = verdict.kind == plumb_Verdict_passed;
-  auto [lean, offset] = is_passed ? verdict.passed : verdict.failed;
-  std::printf("%s at %.2f mm/m and %.1f mm", is_passed ? "passed" : "failed", lean.amount * 1000, offset.amount * 1000);
-  return verdict.kind == answer.kind && error(lean, north * answer.lean) < answer.lean_margin &&
-         error(offset, north * answer.offset) < answer.offset_margin;
-}
-
-static int wrong_count = 0;
-
-static void check(const std::string &name, const Solids &solids, const std::vector<Point> &stations,
-                  unsigned seed, Answer answer, Setup setup = {}) {
-  std::printf("%s, seed %u, from", name.c_str(), seed);
-  for (Point station : stations) std::printf(" (%.3g, %.3g)", station.x, station.y);
-  std::printf(": ");
-
-  bool is_wrong = !is_right(verdict_on(solids, stations, seed, setup), answer);
-  std::puts(is_wrong ? ", which is WRONG" : "");
-  wrong_count += is_wrong;
 }
 
 static void test_known_walls(unsigned seed) {
@@ -125,12 +45,6 @@ static void test_a_prop_is_not_taken_for_sound_wall() {
   for (double level : {0.5, 1.4, 2.4}) solids.push_back(scanner::tube({0, 0.1642, level}, {12, 0, 0}, 0.024));
   solids.push_back(scanner::tube({8, 0.1642, 0}, {3, 0, 3}, 0.024));
   check("the last 2 m is out, behind props", solids, {{1.8367, 1.0944, 0}}, 429, failed(0, -0.05205));
-}
-
-// Half of them are close to one end of the wall, which leaves the other end thinly scanned.
-static Point station(Dice &dice, double side) {
-  if (dice.toss()) return {dice.between(0, wall_length), side * dice.between(1, 3.8), 0};
-  return {dice.toss() ? dice.between(0, 2) : dice.between(10, 12), side * dice.between(1, 1.5), 0};
 }
 
 // Any 2 m or more that's out, on both faces or just one, fails the wall by its own figures.
