@@ -49,9 +49,11 @@ inline plumb_Verdict verdict_on(Solids solids, std::vector<Point> stations, unsi
 struct Answer {
   decltype(plumb_Verdict::kind) kind;
   double lean, lean_margin, offset, offset_margin;
+  bool is_any_but_passed = false;
 };
 
 constexpr Answer irregular{plumb_Verdict_unmeasured, 0, 0, 0, 0};
+constexpr Answer not_passed{plumb_Verdict_unmeasured, 0, 0, 0, 0, true};
 inline Answer passed(double lean, double offset) { return {plumb_Verdict_passed, lean, 0.0002, offset, 0.001}; }
 inline Answer failed(double lean, double offset, double lean_margin = 0.0005) {
   return {plumb_Verdict_failed, lean, lean_margin, offset, 0.002};
@@ -60,12 +62,14 @@ inline Answer failed(double lean, double offset, double lean_margin = 0.0005) {
 inline bool is_right(const plumb_Verdict &verdict, Answer answer) {
   if (verdict.kind == plumb_Verdict_unmeasured) {
     std::printf("unmeasured");
+    if (answer.is_any_but_passed) return true;
     return answer.kind == plumb_Verdict_unmeasured && verdict.unmeasured == plumb_Reason_irregular;
   }
 
   bool is_passed = verdict.kind == plumb_Verdict_passed;
   auto [lean, offset] = is_passed ? verdict.passed : verdict.failed;
   std::printf("%s at %.2f mm/m and %.1f mm", is_passed ? "passed" : "failed", lean.amount * 1000, offset.amount * 1000);
+  if (answer.is_any_but_passed) return !is_passed;
   return verdict.kind == answer.kind && error(lean, north * answer.lean) < answer.lean_margin &&
          error(offset, north * answer.offset) < answer.offset_margin;
 }
