@@ -1,5 +1,5 @@
 // Tests the built library on simulated scans of a 12 m wall with a part that's hidden, or is out of
-// reach. Its argument is the number of seeds for the known walls.
+// reach. Its arguments are the number of seeds for the known walls, and of each kind to draw.
 #include "walls.hpp"
 
 constexpr Point from_north{6, 3, 0}, from_south{6, -3, 0};
@@ -37,9 +37,60 @@ static void test_known_unseen_parts(unsigned seed) {
   check("it has an opening", with_opening(4, 7, 2.4), {{3, 3, 0}}, seed, passed(0, 0));
 }
 
+// A wall that's true, apart from this length of it.
+static Solids with_part(double from, double to, double offset) {
+  Solids solids = pour(from, to, 0, offset);
+  if (from > 0) solids = solids + pour(0, from);
+  if (to < wall_length) solids = solids + pour(to, wall_length);
+  return solids;
+}
+
+// However far out 2 m is, and however little of it shows, the wall doesn't pass. From one side, only
+// a part that's about a thickness back can't be told from a true one.
+static void test_a_part_that_is_out_is_never_passed(unsigned seed) {
+  Dice dice{std::mt19937(seed)};
+  double size = dice.toss() ? 2 : dice.between(2, 4);
+  double from = dice.toss() ? wall_length - size : dice.between(0, wall_length - size);
+  double offset = dice.either_way(0.035, dice.toss() ? 0.06 : 0.2), face = thickness / 2 + std::max(offset, 0.0);
+
+  Solids solids = with_part(from, from + size, offset);
+  if (dice.toss()) solids = solids + props(dice.between(0, 0.5), dice.between(0.4, 1.2), face + dice.between(0.03, 0.2));
+  if (dice.toss()) solids = solids + screen(from - 1, from + size + 1, 0.8, dice.between(1.4, 2.4));
+  check("out by " + std::to_string(offset) + " from " + std::to_string(from), solids, {station(dice, 1)}, seed,
+        not_passed, {thickness, dice.toss() ? 1500 : 2400});
+}
+
+// A true wall passes just if a third of every 2 m was seen, so a gap can be up to 1.33 m long. The
+// gap is a shadow, or an opening whose lintel is under a tenth of the height.
+static void test_a_true_wall_passes_just_if_every_part_was_seen(unsigned seed) {
+  Dice dice{std::mt19937(seed)};
+  bool is_short = dice.toss(), is_opening = dice.toss(), is_also_seen = dice.toss() && dice.toss();
+  double size = is_short ? dice.between(0.3, 1.2) : dice.between(1.5, 4);
+  double from = dice.between(0.1, wall_length - size - 0.1), to = from + size;
+  std::vector<Point> stations{{dice.between(4, 8), dice.between(2.5, 3.8), 0}};
+
+  Solids solids;
+  if (is_opening) {
+    solids = with_opening(from, to, height - (is_also_seen ? dice.between(0.33, 0.6) : dice.between(0.05, 0.26)));
+  } else {
+    // Halfway to the scanner, a screen is half as long as its shadow.
+    Point at = stations[0];
+    solids = pour(0, wall_length) + screen((from + at.x) / 2, (to + at.x) / 2, (thickness / 2 + at.y) / 2);
+    if (is_also_seen) stations.push_back(from_south);
+  }
+
+  check(std::string(is_opening ? "an opening" : "a shadow") + " from " + std::to_string(from) + " to " + std::to_string(to),
+        solids, stations, seed, is_short || is_also_seen ? passed(0, 0) : not_passed, {thickness, 1500});
+}
+
 int main(int argc, char **argv) {
-  EXPECT(argc == 2);
+  EXPECT(argc == 3);
   for (int seed = 0; seed < std::atoi(argv[1]); seed++) test_known_unseen_parts(seed);
+
+  for (int seed = 0; seed < std::atoi(argv[2]); seed++) {
+    test_a_part_that_is_out_is_never_passed(seed);
+    test_a_true_wall_passes_just_if_every_part_was_seen(seed);
+  }
 
   EXPECT(wrong_count == 0);
 }
