@@ -5,14 +5,9 @@ import ./fitting { max_chance_gain }
 import ./scan { Scan, min_alignment_cosine }
 import ./shapes { Plane, Point, Shape }
 import ./spread { Spread, centroid }
-import ./strips { Strip, Zone, strip_at }
+import ./strips { Strip, strip_at }
 import ./verdicts { Criteria, Deviation, Measurement }
-
-// Anything shorter that's near a face may be a sheet or a prop. Anything this long counts as wall.
-const min_length = 2.0
-
-// Wherever a stretch starts, it has this many whole strips.
-const min_strips = strip_at(min_length) - 1
+import ./views { View, before, min_length, min_strips, row_count, rows }
 
 pub data Stretch {
   // It's none if the stretch is irregular.
@@ -25,28 +20,24 @@ pub data Stretch {
 const irregular = Stretch { measurement: none, is_on_whole: false }
 
 data Face {
-  zone: Zone,
+  view: read View,
   criteria: Criteria,
 
   // The plane of the face as a whole. Like the strips, it's relative to the zone.
   whole: Plane?,
-
-  // The widest gap in a row that isn't a shadow, in strips.
-  max_gap: Int,
 }
 
 // Returns the stretches that count: from each place, the shortest one that was seen well enough. A
 // face with a step along most of it is an irregular stretch too, however short it is.
-pub fn find_stretches(scan: Scan, zone: Zone, whole: Plane?, criteria: Criteria) -> List<Stretch> {
-  strips = zone.strips(scan)
+pub fn find_stretches(scan: Scan, view: View, whole: Plane?, criteria: Criteria) -> List<Stretch> {
+  (zone, strips) = (view.zone, view.strips[..])
   face = Face {
-    zone,
+    view,
     criteria,
     whole: whole.map(plane => Plane {
       center: zone.relative(plane.center),
       normal: zone.turn(plane.normal),
     }),
-    max_gap: rows(zone, strips).map(max_gap).max() else usual_max_gap,
   }
 
   var stretches = List<Stretch>()
@@ -60,8 +51,8 @@ pub fn find_stretches(scan: Scan, zone: Zone, whole: Plane?, criteria: Criteria)
       if face.assess(scan, span, size) is some(stretch) { stretches.push(stretch) }
 
       // Where the scan's lines are far apart, it takes one more to show a step's whole length.
-      wider = before(strips[i..], start + size + face.max_gap)
-      if face.is_stepped(scan, wider, row => face.is_long(row)) { stretches.push(irregular) }
+      wider = before(strips[i..], start + size + view.max_gap)
+      if face.is_stepped(scan, wider, row => view.is_long(row)) { stretches.push(irregular) }
     }
 
     next_start = strip.number + 1
@@ -73,7 +64,7 @@ pub fn find_stretches(scan: Scan, zone: Zone, whole: Plane?, criteria: Criteria)
 // Returns the strips of the shortest stretch from `start` that was seen, and its length in strips.
 // One of over twice the least length can be cut up, and one of its parts is seen at least as well.
 fn Face.shortest_seen(self, strips: [Strip], start: Int) -> ([Strip], Int)? {
-  max_size = min(strip_at(2.0 * min_length), strip_at(@zone.length) - start)
+  max_size = min(strip_at(2.0 * min_length), strip_at(@view.zone.length) - start)
 
   // This only saves time, on a face that was mostly hidden.
   if not @is_seen(before(strips, start + max_size), min_strips) { return none }
@@ -86,10 +77,6 @@ fn Face.shortest_seen(self, strips: [Strip], start: Int) -> ([Strip], Int)? {
   none
 }
 
-fn before(strips: [Strip], end: Int) -> [Strip] {
-  strips[..strips.partition_point(strip => strip.number < end)]
-}
-
 // Returns none if the strips aren't one flat face, but what's out is shorter than a stretch.
 fn Face.assess(self, scan: Scan, span: [Strip], size: Int) -> Stretch? {
   if @flat_stretch(scan, span, size) is some(stretch) { return stretch }
@@ -98,8 +85,8 @@ fn Face.assess(self, scan: Scan, span: [Strip], size: Int) -> Stretch? {
 
 // Whether the face was seen, and has a step along over two thirds of its best seen row.
 fn Face.is_mostly_stepped(self, scan: Scan, strips: [Strip]) -> Bool {
-  most = rows(@zone, strips).map(row => row.size).max() else panic("there are rows")
-  @is_seen(strips, strip_at(@zone.length))
+  most = rows(@view.zone, strips).map(row => row.size).max() else panic("there are rows")
+  @is_seen(strips, strip_at(@view.zone.length))
     and @is_stepped(scan, strips, row => 3 * row.size > 2 * most)
 }
 
@@ -113,8 +100,8 @@ fn Face.is_stepped(self, scan: Scan, span: [Strip], is_long: fn([Int]) -> Bool) 
 
   // The lower face and the upper one both have to be long, whichever way the step goes.
   [min_step, -min_step].any(step => {
-    [(step, @zone.height / 4.0), (-step, -@zone.height / 4.0)].all(((out, up)) => {
-      rows(@zone, @with_neighbor(strips, middles, out, up)).any(row => is_long(row))
+    [(step, @view.zone.height / 4.0), (-step, -@view.zone.height / 4.0)].all(((out, up)) => {
+      rows(@view.zone, @with_neighbor(strips, middles, out, up)).any(row => is_long(row))
     })
   })
 }
@@ -126,7 +113,7 @@ fn Face.with_neighbor(self, strips: [Strip], middles: [Point], out: F64, up: F64
   for i, middle in middles {
     has_neighbor = middles.any(other => {
       apart = other - middle
-      apart.y / out > 1.0 and apart.z / up > 1.0 and strip_at(apart.x.abs()) < @max_gap
+      apart.y / out > 1.0 and apart.z / up > 1.0 and strip_at(apart.x.abs()) < @view.max_gap
     })
 
     if has_neighbor { found.push(strips[i]) }
@@ -138,13 +125,13 @@ fn Face.with_neighbor(self, strips: [Strip], middles: [Point], out: F64, up: F64
 // Whether none of it is sound wall, or at some level it's something else from end to end.
 fn Face.is_irregular(self, span: [Strip]) -> Bool {
   solid = span.filter(strip => strip.is_solid)
-  sound = rows(@zone, solid.filter(strip => strip.is_alone and @is_sound(strip)))
-  unsound = rows(@zone, solid.filter(strip => not @is_sound(strip)))
+  sound = rows(@view.zone, solid.filter(strip => strip.is_alone and @is_sound(strip)))
+  unsound = rows(@view.zone, solid.filter(strip => not @is_sound(strip)))
   if sound.all(row => row.is_empty()) { return not solid.is_empty() }
 
   // At a slant, the scanner sees some of the wall behind the end of a hoarding.
   for i, row in unsound {
-    if @is_long(row) and row.size > 2 * sound[i].size { return true }
+    if @view.is_long(row) and row.size > 2 * sound[i].size { return true }
   }
 
   false
@@ -184,7 +171,7 @@ fn Face.flat_stretch(self, scan: Scan, span: [Strip], size: Int) -> Stretch? {
     if is_wall and not scan.is_close_fit(:plane(plane), strip.points) { return none }
 
     dropped.insert(dropped.partition_point(other => other.number < strip.number), strip)
-    if rows(@zone, dropped).any(row => @is_long(row)) { return none }
+    if rows(@view.zone, dropped).any(row => @view.is_long(row)) { return none }
   }
 }
 
@@ -222,7 +209,7 @@ fn Face.stance(self, strips: [Strip], plane: Plane) -> Measurement {
   fitted = furthest_out(middles.map(at => center.y + skew * (at.x - center.x) - lean * center.z))
   shown = furthest_out(middles.map(at => at.y - lean * at.z))
 
-  leftward = @zone.forward.perpendicular()
+  leftward = @view.zone.forward.perpendicular()
   Measurement {
     lean: Deviation.of(leftward * lean),
     offset: Deviation.of(leftward * min(fitted.abs(), shown.abs()).copysign(fitted)),
@@ -233,60 +220,9 @@ fn furthest_out(offsets: [F64]) -> F64 {
   offsets.max_by(offset => offset.abs()) else panic("a stretch has strips")
 }
 
-const row_count = 16
-
-// Returns, for each row from the foot up, the numbers of the strips that have points in it.
-fn rows(zone: Zone, strips: [Strip]) -> List<List<Int>> {
-  var numbers = List.filled(row_count, List<Int>())
-  for strip in strips {
-    for point in strip.points {
-      edit row = numbers[zone.level_of(point, row_count)]
-      if row.last() != strip.number { row.push(strip.number) }
-    }
-  }
-
-  numbers
-}
-
 // As for a whole member, a row counts toward the height only if enough of its length was seen.
 fn Face.is_seen(self, strips: [Strip], size: Int) -> Bool {
-  seen =
-    rows(@zone, strips).count(row => F64(@length_seen(row)) >= @criteria.min_girth_seen * F64(size))
+  seen = rows(@view.zone, strips)
+    .count(row => F64(@view.length_seen(row)) >= @criteria.min_girth_seen * F64(size))
   F64(seen) >= @criteria.min_height_seen * F64(row_count)
-}
-
-// Counts the strips of a row, and those in the gaps that aren't shadows. Where the scan's lines are
-// far apart, the last one before a shadow stands for as much of the face as the others do.
-fn Face.length_seen(self, row: [Int]) -> Int {
-  seen_gaps = gaps(row).filter(gap => gap <= @max_gap).sorted()
-  usual_gap = seen_gaps.get(seen_gaps.size / 2) else return row.size
-  run_count = row.size - seen_gaps.size
-  seen_gaps.sum() + run_count * usual_gap
-}
-
-// Whether a row runs unbroken for a stretch's length. Each strip stands for the mean gap.
-fn Face.is_long(self, row: [Int]) -> Bool {
-  steps = gaps(row)
-  not steps.is_empty()
-    and steps.all(gap => gap <= @max_gap)
-    and steps.sum() * row.size >= min_strips * steps.size
-}
-
-// A gap this wide always counts as seen. Props stand further apart, so they don't add up to a face.
-const usual_max_gap = strip_at(0.3)
-
-// Away from the scanner, its lines spread by a little each time, to any width. So a gap is seen if
-// it's up to a quarter wider than another that is, give or take a strip. A prop or a shadow makes a
-// jump.
-fn max_gap(row: [Int]) -> Int {
-  var limit = usual_max_gap
-  for gap in gaps(row).sorted() {
-    if gap <= limit { limit = max(limit, gap + gap / 4 + 1) }
-  }
-
-  limit
-}
-
-fn gaps(numbers: [Int]) -> List<Int> {
-  List.filled_by(max(numbers.size - 1, 0), i => numbers[i + 1] - numbers[i])
 }

@@ -1,5 +1,6 @@
 import vectors { vec2, vec3 }
 import ./scenes { as_clutter, dust, east, error_of, north, origin, panel, shaft, up }
+import ./strips { Zone }
 
 const zone = Zone { corner: origin, forward: vec2(1.0, 0.0), length: 4.0, height: 2.0, reach: 0.1 }
 
@@ -20,7 +21,8 @@ fn faults(
   within: Zone = zone,
 ) -> List<Measurement?> {
   whole = Plane { center: origin, normal: north }
-  find_stretches(as_clutter(points), within, whole, criteria)
+  scan = as_clutter(points)
+  find_stretches(scan, View.new(scan, within), whole, criteria)
     .map(stretch => stretch.measurement)
     .filter(part => not (part is some(measured) and measured.passes(criteria)))
 }
@@ -35,7 +37,8 @@ fn has_worst(found: [Measurement?], offset: F64, lean: F64 = 0.0) -> Bool {
 
 test "every stretch of a flat face lies on its plane" {
   whole = Plane { center: origin, normal: north }
-  found = find_stretches(as_clutter(face(0.0, 4.0)), zone, whole, Criteria {})
+  scan = as_clutter(face(0.0, 4.0))
+  found = find_stretches(scan, View.new(scan, zone), whole, Criteria {})
   expect not found.is_empty() and found.all(stretch => stretch.is_on_whole)
 }
 

@@ -10,6 +10,7 @@ import ./stretches { find_stretches }
 import ./strips { Zone }
 import ./thinning { thin }
 import ./verdicts { Criteria, Deviation, Finding, Measurement, judge, not_found }
+import ./views { View }
 
 // An upright, straight wall as it was designed. `start` and `end` are the ends of its center line,
 // and `bottom` and `top` are the levels of its foot and head.
@@ -83,7 +84,7 @@ fn Wall.measure_parts(
     reach: @reach(criteria),
   }
 
-  stretches = find_stretches(scan, zone, face.plane, criteria)
+  stretches = find_stretches(scan, View.new(scan, zone), face.plane, criteria)
   var parts = stretches.map(stretch => stretch.measurement)
   if face.is_warped { parts.push(none) }
 

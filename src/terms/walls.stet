@@ -42,7 +42,7 @@ spec fn Wall.is_sound_at(self, scan: Scan, criteria: Criteria, side: F64, face: 
 
   face.finding.verdict is not :failed(_)
     and not face.is_warped
-    and every stretch in find_stretches(scan, zone, face.plane, criteria) {
+    and every stretch in find_stretches(scan, View.new(scan, zone), face.plane, criteria) {
       stretch.measurement is some(measured) and measured.is_within(criteria)
     }
 }
