@@ -5,19 +5,9 @@
   of a face counts as unseen, with one exception. If just one face is measured, another is looked
   for a thickness beyond it, and fails the wall if it's seen well enough to be a whole face. That's
   the only sign of a wall on the wrong side of its line, so rule 4 keeps it.
-- **Should a wall pass when the scan shows a part of it out of reach?** It does, since that part
-  counts as unseen, though rule 5 seems to forbid it. A 10 m wall with 6 m standing 110 mm out passes
-  with a girth of 40%. One with 3 m standing a whole thickness out passes with 98%, even from both
-  sides. Scanner positions would settle these, and the one-sided wall that's a thickness out.
-- **Should a wall pass when a few lines of the scan show 2 m of it out?** Between props and at a
-  slant, so few may hit it that it counts as unseen. Calling such a wall irregular would also catch
-  more true ones, since a line or two on each prop looks the same.
-- **Should a slipped top count if it's under a tenth of a wall's height?** It doesn't, so that a
-  kicker or a band of formwork doesn't. A 6 m high wall whose top 0.5 m has slipped 50 mm passes.
-- **Should a member's size, and a wall's ends, be checked?** They aren't. A 6 m wall that's 1 m along
-  its line passes. So does a column whose top third is over 10% too narrow, wherever that part stands.
-- **Should a square column be a member of its own?** As two walls, each direction is held to the
-  tolerance by itself, so 3.4 mm/m and 28 mm on the diagonal pass.
+- **Is 2 m seen, if all that shows of it is out of place?** The ticket counts whatever is within
+  reach, but a stretch is only measured over `min_height_seen`. So a part that's 40 mm out, and
+  hidden up to half its height, would pass. Rule 5 forbids that, so it's refused as unseen.
 
 ## Rules that must always hold
 1. A point belongs to at most one surface, and lies on the surface that its label names.
@@ -26,8 +16,10 @@
    never passed.
 4. A member that leans or is offset by more than the tolerance is never passed, and scaffold tubes
    are never measured in its place.
-5. No wall is passed while the scan shows 2 m of it out of tolerance, wherever the scanner stood.
-6. A wall that's true, and was seen well enough, passes. README.md says what counts against one.
+5. No wall is passed while some 2 m of it went unseen, or is shown to be out of tolerance, wherever
+   the scanner stood.
+6. A wall that's true passes if it was seen well enough, which includes every 2 m of it. README.md
+   says what counts against one.
 7. The same scan, settings and seed give the same labels.
 8. A call that's refused leaves the caller's labels as they were.
 9. A board never gets a column passed that leans more than 0.5 mm/m over the tolerance, within the
@@ -81,6 +73,11 @@
 - In a stretch, a gap of up to 0.3 m counts as seen. So does a wider one, if the face's gaps widen to
   it gradually, as scan lines do and a row of props doesn't. A line beside a shadow stands for the
   usual gap. Its height is counted in sixteenths.
+- Each 2 m has to be seen on one face by itself, since slivers of the two don't add up. Its height
+  is counted in 64ths, and six are enough, so a band of a little under a tenth may do. The least seen
+  2 m is the one that has the least length at that height, on its better face.
+- A strip is out of place if it's further from the design than `max_offset` and `max_lean` together
+  allow at its height. Where every strip of a face is, for about 1.85 m, none of that was seen.
 - A surface is one connected piece, so a member that's cut up by shadows has several. Anything under
   80 cells of the thinned scan, or under about four cells wide, is clutter.
 - A scan that has any point that's NaN, infinite or over 1e9 m out is refused, so drop a scanner's

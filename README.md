@@ -38,6 +38,14 @@ If what's there isn't one flat face, the wall may be unmeasured, as irregular. A
 along most of either face does that, however true the other face looks. A wall that's under 2 m long
 is only judged whole, and one that was seen too little is unmeasured whatever its stretches show.
 
+A wall that's 2 m long or more passes only if **every 2 m of it was seen,** on one face or the other.
+That takes `min_girth_seen` of those 2 m, over a tenth of the wall's height, so the lintel over an
+opening is enough. **Give a wall with a full-height opening as two walls.** If some 2 m wasn't seen,
+or all that shows of it is out of place, a wall that would have passed is unmeasured, as
+`part_unseen`. The finding's `unseen_at` is the middle of the least seen 2 m, as a distance from the
+wall's start. Look there, and scan it from nearer. What's seen over less than `min_height_seen` is
+checked for its place, and not for its lean.
+
 Points can't tell a wide hoarding from a misplaced pour, so there are two limits:
 
 - **2 m long.** Anything that long near a face counts against the wall, apart from tubes and bands of
@@ -45,7 +53,7 @@ Points can't tell a wide hoarding from a misplaced pour, so there are two limits
   face's points, runs along most of what was seen of the face, or is all that was seen of a stretch.
 - **0.1 m from the designed face.** That's how far a face is looked for. It's twice `max_offset` if
   that's more, but never over half of the wall's thickness. Anything further out counts as unseen,
-  **even a misplaced pour**, so look at the girth of a wall that passed.
+  even a misplaced pour.
 
 Props and rails are told from the wall by being round, and what they hide counts as unseen. From far
 off or at a steep slant, only a line or two of the scan may hit each one. **Then a row of props can
@@ -60,7 +68,8 @@ can pass too. The other way around, a hoarding that's about a thickness in front
 face counts against the wall, if it's large enough to be taken for the second face of a misplaced one.
 
 Members are taken to be designed upright, walls straight and columns round. A square column can be
-given as two walls, and then each direction is held to the tolerances by itself.
+given as two walls, and then each direction is held to the tolerances by itself. **A member's size
+and a wall's ends aren't checked,** so a wall that's 1 m along its line can pass.
 
 ## What counts against a column
 
@@ -161,8 +170,11 @@ For every call of `check_floor` that returns, whatever the scan:
   - A face passes as a whole, and neither face fails or is found to be stepped or bent.
   - Every stretch that's found on either face is regular and within tolerance.
   - If only one face passes, no failed or irregular face is found a thickness beyond it.
+  - It's under 2 m long, or `min_girth_seen` of every 2 m is found on one face or the other.
 
-  Measuring a face, and finding its steps, bends and stretches, are only tested.
+  Measuring a face, finding its steps, bends and stretches, and working out how much of each 2 m was
+  seen are only tested. A finding has an `unseen_at` exactly when a part wasn't seen, and that it's
+  the right place is only tested.
 
 The limits and formulas that these rest on are written out a second time for the claims, in
 src/terms/, so that a slip in the code's own doesn't change both.
@@ -181,8 +193,10 @@ All of this is on simulated scans with 2 mm of noise. **It hasn't been tried on 
   ring of boards, 2 of 1,000 were just outside those figures.
 - That a wall with 2 m or more out of tolerance isn't passed, wherever the scanner stood, and that a
   flat wall keeps its verdict. The worst stretch's figures are within 0.5 mm/m and 2 mm. A stretch
-  that's skewed on the plan is measured only as far as the last line of the scan on it. One that props
-  hide from all but a few lines may count as unseen.
+  that's skewed on the plan is measured only as far as the last line of the scan on it.
+- That a wall isn't passed with 2 m standing 35 to 200 mm out, behind props or screens. A true one
+  passes with a gap of up to 1.2 m, and not with one of 1.5 m or more. Under a ceiling at 3.2 m, a
+  lintel of 0.33 m is enough, and one of 0.24 m isn't.
 - That a column, a wall or 2 m of a wall isn't passed if its top 0.4 m or more has slipped by enough
   to make a lean of 3 mm/m, from a scanner as close as 0.8 m. The members are 3.2 m high. A wall's top
   is still within reach, and a column's still rests on it. A top that's bent over by only about 20 mm
@@ -200,5 +214,5 @@ out, `plumb::check_floor` throws.
 
 NOTES.md has the finer rules, and should be read before anyone relies on a pass.
 
-test/hosts.sh runs the C++ tests. slow/walls.sh, slow/slips.sh and slow/boards.sh run many more
-members, and slow/whole_floor.sh runs the largest floor.
+test/hosts.sh runs the C++ tests. slow/whole_floor.sh runs the largest floor, and the other scripts
+in slow/ run many more members.

@@ -24,7 +24,7 @@ fn Zone.holds(self, at: Point, margin: F64) -> Bool {
   0.0 <= at.x <= @length and at.y.abs() < @reach and margin < at.z < @height - margin
 }
 
-const strips_per_meter = 20.0
+pub const strips_per_meter = 20.0
 
 pub fn strip_at(along: F64) -> Int { whole_part(along * strips_per_meter) }
 

@@ -53,20 +53,29 @@ pub type Reason =
   // What's there isn't one straight cylinder or one flat face, so no single lean describes it.
   | irregular
 
+  // A wall would have passed, but some 2 m of it wasn't seen. The finding says where.
+  | part_unseen
+
 // `unmeasured` is first, so that a verdict that C has only zeroed isn't a pass.
 pub type Verdict = unmeasured(Reason) | failed(Measurement) | passed(Measurement)
 
-pub data Finding { verdict: Verdict, seen: Coverage }
+pub data Finding {
+  verdict: Verdict,
+  seen: Coverage,
+
+  // If a part of a wall wasn't seen, how far the middle of its least seen 2 m is from its start.
+  unseen_at: F64? = none,
+}
 
 pub const not_found = Finding { verdict: :unmeasured(:not_found), seen: Coverage {} }
 
 // Whether a finding is one that these criteria allow.
 pub spec fn Finding.follows(self, criteria: Criteria) -> Bool {
   is_seen = @seen.height >= criteria.min_height_seen and @seen.girth >= criteria.min_girth_seen
-  match @verdict {
+  (@unseen_at is not none) == (@verdict is :unmeasured(:part_unseen)) and match @verdict {
     :passed(measured) => is_seen and measured.is_within(criteria)
     :failed(measured) => is_seen and not measured.is_within(criteria)
-    :unmeasured(:irregular) => is_seen
+    :unmeasured(:irregular | :part_unseen) => is_seen
     :unmeasured(_) => not is_seen
   }
 }

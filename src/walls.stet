@@ -10,7 +10,7 @@ import ./stretches { find_stretches }
 import ./strips { Zone }
 import ./thinning { thin }
 import ./verdicts { Criteria, Deviation, Finding, Measurement, judge, not_found }
-import ./views { View }
+import ./views { View, is_seen_throughout, unseen_part }
 
 // An upright, straight wall as it was designed. `start` and `end` are the ends of its center line,
 // and `bottom` and `top` are the levels of its foot and head.
@@ -27,7 +27,7 @@ fn Wall.length(self) -> F64 { (@end - @start).length() }
 fn Wall.forward(self) -> PlanPoint { (@end - @start) / @length() }
 fn Wall.leftward(self) -> PlanPoint { @forward().perpendicular() }
 
-// Judges each face as a whole, and then by its stretches.
+// Judges each face as a whole, and then by its stretches. A pass needs a sight of every 2 m.
 pub fn Wall.check(self, scan: Scan, criteria: Criteria) -> Finding {
   claim if criteria.is_valid() { result.follows(criteria) }
   claim if criteria.is_valid() {
@@ -47,8 +47,9 @@ pub fn Wall.check(self, scan: Scan, criteria: Criteria) -> Finding {
     (right.finding, left.finding)
   }
 
-  var parts =
-    @measure_parts(scan, criteria, half, left) + @measure_parts(scan, criteria, -half, right)
+  (left_view, right_view) = (@view(scan, criteria, half), @view(scan, criteria, -half))
+  var parts = measure_parts(scan, criteria, left_view, left)
+    + measure_parts(scan, criteria, right_view, right)
 
   // A wall that was built on the wrong side of its line has one face just where the other should
   // be. Its second face, a thickness further on, gives it away.
@@ -59,32 +60,34 @@ pub fn Wall.check(self, scan: Scan, criteria: Criteria) -> Finding {
     if beyond.verdict is :unmeasured(:irregular) { parts.push(none) }
   }
 
-  @judge_parts(scan, criteria, chosen, parts)
-}
-
-// Returns how each stretch of a face stands, with none for one that's irregular. A face that failed
-// as a whole is one part, unless it isn't flat and has a stretch that shows what's out. A warped
-// face is an irregular part too, since the other face may show only what's sound.
-fn Wall.measure_parts(
-  self,
-  scan: Scan,
-  criteria: Criteria,
-  side: F64,
-  face: Face,
-) -> List<Measurement?> {
-  claim if face.finding.follows(criteria) {
-    are_sound(result, criteria) == @is_sound_at(scan, criteria, side, face)
+  finding = @judge_parts(scan, criteria, chosen, parts)
+  if finding.verdict is :passed(_) and unseen_part(left_view, right_view, criteria) is some(place) {
+    return Finding { ..finding, verdict: :unmeasured(:part_unseen), unseen_at: place }
   }
 
-  zone = Zone {
+  finding
+}
+
+// Returns what's within reach of a face that's this far to the left of the center line.
+fn Wall.view(self, scan: Scan, criteria: Criteria, side: F64) -> View {
+  View.new(scan, Zone {
     corner: Point.of(@start + @leftward() * side, @bottom),
     forward: @forward(),
     length: @length(),
     height: @top - @bottom,
     reach: @reach(criteria),
+  })
+}
+
+// Returns how each stretch of a face stands, with none for one that's irregular. A face that failed
+// as a whole is one part, unless it isn't flat and has a stretch that shows what's out. A warped
+// face is an irregular part too, since the other face may show only what's sound.
+fn measure_parts(scan: Scan, criteria: Criteria, view: View, face: Face) -> List<Measurement?> {
+  claim if face.finding.follows(criteria) {
+    are_sound(result, criteria) == face.is_sound(scan, criteria, view)
   }
 
-  stretches = find_stretches(scan, View.new(scan, zone), face.plane, criteria)
+  stretches = find_stretches(scan, view, face.plane, criteria)
   var parts = stretches.map(stretch => stretch.measurement)
   if face.is_warped { parts.push(none) }
 

@@ -198,7 +198,17 @@ test "a wall that was seen too little stays unmeasured, though a stretch is out"
 
 test "a stretch that's out of reach counts as unseen" {
   finding = check_long([(0.0, 4.8, 0.1, 0.1), (4.8, 7.0, 0.21, 0.21)])
-  expect finding.verdict is :passed(_) and finding.seen.girth < 0.7
+  expect finding.verdict == :unmeasured(:part_unseen) and finding.seen.girth < 0.7
+  expect finding.unseen_at is some(place) and 5.7 < place <= 6.0
+}
+
+test "a part that's hidden on one face may be seen on the other" {
+  expect check_long([(0.0, 4.0, 0.1, 0.1), (3.0, 7.0, -0.1, -0.1)]).verdict is :passed(_)
+}
+
+test "a wall that fails stays failed, though a part of it wasn't seen" {
+  finding = check_long([(0.0, 4.0, 0.13, 0.13)])
+  expect finding.verdict is :failed(_) and finding.unseen_at is none
 }
 
 test "one that's long enough to be the wall's other face, a thickness further on, fails it" {

@@ -21,8 +21,8 @@ static Solids with_opening(double from, double to, double head) {
 
 static void test_known_unseen_parts(unsigned seed) {
   Solids out_of_reach = pour(0, 9) + pour(9, 12, 0, 0.12);
-  check("3 m is out of reach", out_of_reach, {from_north}, seed, not_passed);
-  check("3 m is out of reach", out_of_reach, {from_north, from_south}, seed, not_passed);
+  check("3 m is out of reach", out_of_reach, {from_north}, seed, unseen(9, 12));
+  check("3 m is out of reach", out_of_reach, {from_north, from_south}, seed, unseen(9, 12));
 
   Solids row = props(0.2, 0.6, 0.25), propped = pour(0, 10) + pour(10, 12, 0, -0.04) + row;
   const Point west{3, 1.5, 0}, east{11, 3, 0};
@@ -32,7 +32,7 @@ static void test_known_unseen_parts(unsigned seed) {
   check("it's true, behind props", pour(0, 12) + row, {west, east}, seed, passed(0, 0), coarse);
 
   Solids screened = pour(0, 12) + screen(5, 7, 1);
-  check("a screen hides 3 m", screened, {from_north}, seed, not_passed);
+  check("a screen hides 3 m", screened, {from_north}, seed, unseen(4.5, 7.5));
   check("a screen hides 3 m", screened, {from_north, from_south}, seed, passed(0, 0));
   check("it has an opening", with_opening(4, 7, 2.4), {{3, 3, 0}}, seed, passed(0, 0));
 }
@@ -71,7 +71,7 @@ static void test_a_true_wall_passes_just_if_every_part_was_seen(unsigned seed) {
 
   Solids solids;
   if (is_opening) {
-    solids = with_opening(from, to, height - (is_also_seen ? dice.between(0.33, 0.6) : dice.between(0.05, 0.26)));
+    solids = with_opening(from, to, height - (is_also_seen ? dice.between(0.33, 0.6) : dice.between(0.05, 0.24)));
   } else {
     // Halfway to the scanner, a screen is half as long as its shadow.
     Point at = stations[0];
@@ -80,7 +80,7 @@ static void test_a_true_wall_passes_just_if_every_part_was_seen(unsigned seed) {
   }
 
   check(std::string(is_opening ? "an opening" : "a shadow") + " from " + std::to_string(from) + " to " + std::to_string(to),
-        solids, stations, seed, is_short || is_also_seen ? passed(0, 0) : not_passed, {thickness, 1500});
+        solids, stations, seed, is_short || is_also_seen ? passed(0, 0) : unseen(from, to), {thickness, 1500});
 }
 
 int main(int argc, char **argv) {

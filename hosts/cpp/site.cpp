@@ -84,6 +84,7 @@ static const char *describe(plumb_Reason reason, bool is_column) {
     case plumb_Reason_too_little_girth: return is_column ? "too little circumference seen" : "too little length seen";
     case plumb_Reason_too_little_height: return "too little height seen";
     case plumb_Reason_irregular: return is_column ? "not one straight cylinder" : "not one flat face";
+    case plumb_Reason_part_unseen: return "a part of it wasn't seen";
   }
 
   throw std::logic_error("unknown reason");
@@ -101,7 +102,9 @@ static void print_finding(const std::string &name, const plumb_Member &member, c
 
   const plumb_Verdict &verdict = finding.verdict;
   if (verdict.kind == plumb_Verdict_unmeasured) {
-    std::printf("UNMEASURED: %s\n", describe(verdict.unmeasured, member.kind == plumb_Member_column));
+    std::printf("UNMEASURED: %s", describe(verdict.unmeasured, member.kind == plumb_Member_column));
+    if (finding.unseen_at.is_some) std::printf(", around %.1f m from its start", finding.unseen_at.value);
+    std::printf("\n");
     return;
   }
 

@@ -33,7 +33,7 @@ struct Setup {
   int rays_per_turn = 3000;
 };
 
-inline plumb_Verdict verdict_on(Solids solids, std::vector<Point> stations, unsigned seed, Setup setup) {
+inline plumb_Finding finding_on(Solids solids, std::vector<Point> stations, unsigned seed, Setup setup) {
   for (double level : {0.0, height}) solids.push_back(scanner::panel({-1, -4, level}, {14, 0, 0}, {0, 8, 0}));
   for (Point &station : stations) station.z = 1.5;
 
@@ -42,7 +42,7 @@ inline plumb_Verdict verdict_on(Solids solids, std::vector<Point> stations, unsi
   plumb_Settings settings = plumb_default_settings();
   settings.search.seed = seed;
   plumb_Member wall = plumb::wall({{0, 0}, {wall_length, 0}, setup.thickness, 0, height});
-  return plumb::check_floor(points, {wall}, settings, labels).findings.at(0).verdict;
+  return plumb::check_floor(points, {wall}, settings, labels).findings.at(0);
 }
 
 // What a wall's verdict has to be. The figures are toward the north.
@@ -50,19 +50,31 @@ struct Answer {
   decltype(plumb_Verdict::kind) kind;
   double lean, lean_margin, offset, offset_margin;
   bool is_any_but_passed = false;
+
+  // If a part is unseen, the place that's given for it has to be between these.
+  double unseen_from = 0, unseen_to = 0;
 };
 
 constexpr Answer irregular{plumb_Verdict_unmeasured, 0, 0, 0, 0};
 constexpr Answer not_passed{plumb_Verdict_unmeasured, 0, 0, 0, 0, true};
+inline Answer unseen(double from, double to) { return {plumb_Verdict_unmeasured, 0, 0, 0, 0, false, from, to}; }
 inline Answer passed(double lean, double offset) { return {plumb_Verdict_passed, lean, 0.0002, offset, 0.001}; }
 inline Answer failed(double lean, double offset, double lean_margin = 0.0005) {
   return {plumb_Verdict_failed, lean, lean_margin, offset, 0.002};
 }
 
-inline bool is_right(const plumb_Verdict &verdict, Answer answer) {
+inline bool is_right(const plumb_Finding &finding, Answer answer) {
+  const plumb_Verdict &verdict = finding.verdict;
   if (verdict.kind == plumb_Verdict_unmeasured) {
     std::printf("unmeasured");
+    auto [has_place, place] = finding.unseen_at;
+    if (has_place) std::printf(", for a part at %.2f", place);
     if (answer.is_any_but_passed) return true;
+    if (answer.unseen_to > 0) {
+      return verdict.unmeasured == plumb_Reason_part_unseen && has_place && answer.unseen_from < place &&
+             place < answer.unseen_to;
+    }
+
     return answer.kind == plumb_Verdict_unmeasured && verdict.unmeasured == plumb_Reason_irregular;
   }
 
@@ -82,7 +94,7 @@ inline void check(const std::string &name, const Solids &solids, const std::vect
   for (Point station : stations) std::printf(" (%.3g, %.3g)", station.x, station.y);
   std::printf(": ");
 
-  bool is_wrong = !is_right(verdict_on(solids, stations, seed, setup), answer);
+  bool is_wrong = !is_right(finding_on(solids, stations, seed, setup), answer);
   std::puts(is_wrong ? ", which is WRONG" : "");
   wrong_count += is_wrong;
 }

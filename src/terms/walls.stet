@@ -3,12 +3,14 @@
 
 part of walls
 
-// A wall passes if a face does, nothing on either face is out, and it isn't on the wrong side of
-// its line.
+// A wall passes if a face does, nothing on either face is out, it isn't on the wrong side of its
+// line, and every 2 m of it was seen.
 pub spec fn Wall.deserves_pass(self, scan: Scan, criteria: Criteria) -> Bool {
   half = @thickness / 2.0
-  @is_sound_at(scan, criteria, half, @check_face(scan, criteria, half, half))
-    and @is_sound_at(scan, criteria, -half, @check_face(scan, criteria, -half, -half))
+  (left, right) = (@stated_view(scan, criteria, half), @stated_view(scan, criteria, -half))
+  @check_face(scan, criteria, half, half).is_sound(scan, criteria, left)
+    and @check_face(scan, criteria, -half, -half).is_sound(scan, criteria, right)
+    and is_seen_throughout(left, right, criteria)
     and (@passes_at(scan, criteria, half) and @passes_at(scan, criteria, -half)
       or @passes_alone_at(scan, criteria, half)
       or @passes_alone_at(scan, criteria, -half))
@@ -27,22 +29,25 @@ spec fn Wall.passes_alone_at(self, scan: Scan, criteria: Criteria, side: F64) ->
         and beyond.seen.girth >= criteria.min_girth_seen))
 }
 
-// Whether a face isn't failed or warped as a whole, and each stretch that's found along all of it,
-// as far out as README.md says, is regular and within tolerance.
-spec fn Wall.is_sound_at(self, scan: Scan, criteria: Criteria, side: F64, face: Face) -> Bool {
-  opaque
-
-  zone = Zone {
+// What's along all of a face, as far out as README.md says.
+spec fn Wall.stated_view(self, scan: Scan, criteria: Criteria, side: F64) -> View {
+  View.new(scan, Zone {
     corner: Point.of(@start + @direction().perpendicular() * side, @bottom),
     forward: @direction(),
     length: (@end - @start).length(),
     height: @top - @bottom,
     reach: @stated_reach(criteria),
-  }
+  })
+}
 
-  face.finding.verdict is not :failed(_)
-    and not face.is_warped
-    and every stretch in find_stretches(scan, View.new(scan, zone), face.plane, criteria) {
+// Whether a face isn't failed or warped as a whole, and each stretch that's found on it is regular
+// and within tolerance.
+spec fn Face.is_sound(self, scan: Scan, criteria: Criteria, view: View) -> Bool {
+  opaque
+
+  @finding.verdict is not :failed(_)
+    and not @is_warped
+    and every stretch in find_stretches(scan, view, @plane, criteria) {
       stretch.measurement is some(measured) and measured.is_within(criteria)
     }
 }
