@@ -37,6 +37,12 @@ static void test_known_unseen_parts(unsigned seed) {
   check("it has an opening", with_opening(4, 7, 2.4), {{3, 3, 0}}, seed, passed(0, 0));
 }
 
+static void test_known_parts_that_are_a_thickness_out(unsigned seed) {
+  for (double offset : {0.25, 0.2}) {
+    check("3 m is about a thickness out", pour(0, 9) + pour(9, 12, 0, offset), {from_north, from_south}, seed, failed(0, offset));
+  }
+}
+
 // A wall that's true, apart from this length of it.
 static Solids with_part(double from, double to, double offset) {
   Solids solids = pour(from, to, 0, offset);
@@ -85,7 +91,10 @@ static void test_a_true_wall_passes_just_if_every_part_was_seen(unsigned seed) {
 
 int main(int argc, char **argv) {
   EXPECT(argc == 3);
-  for (int seed = 0; seed < std::atoi(argv[1]); seed++) test_known_unseen_parts(seed);
+  for (int seed = 0; seed < std::atoi(argv[1]); seed++) {
+    test_known_unseen_parts(seed);
+    test_known_parts_that_are_a_thickness_out(seed);
+  }
 
   for (int seed = 0; seed < std::atoi(argv[2]); seed++) {
     test_a_part_that_is_out_is_never_passed(seed);
