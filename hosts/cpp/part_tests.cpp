@@ -44,8 +44,8 @@ static void test_known_parts_that_are_a_thickness_out(unsigned seed) {
 }
 
 // A wall that's true, apart from this length of it.
-static Solids with_part(double from, double to, double offset) {
-  Solids solids = pour(from, to, 0, offset);
+static Solids with_part(double from, double to, double offset, double lean = 0) {
+  Solids solids = pour(from, to, lean, offset);
   if (from > 0) solids = solids + pour(0, from);
   if (to < wall_length) solids = solids + pour(to, wall_length);
   return solids;
@@ -89,6 +89,32 @@ static void test_a_true_wall_passes_just_if_every_part_was_seen(unsigned seed) {
         solids, stations, seed, is_short || is_also_seen ? passed(0, 0) : unseen(from, to), {thickness, 1500});
 }
 
+// With both faces scanned, any part that's within reach of the wrong one fails by its own figures.
+static void test_a_part_that_is_a_thickness_out_fails(unsigned seed) {
+  Dice dice{std::mt19937(seed)};
+  double size = dice.toss() ? 2 : dice.between(2, 8);
+  double from = std::clamp(dice.between(-2, 14 - size), 0.0, wall_length - size);
+  double error = dice.toss() ? dice.between(-0.02, 0.02) : dice.between(-0.085, 0.085);
+  double offset = (dice.toss() ? 1 : -1) * (thickness + error), lean = dice.between(-0.003, 0.003);
+
+  // The wall on either side would hide a part that's set back, if it were seen at a sharp slant.
+  auto facing = [&](double side) { return Point{from + size / 2 + dice.between(-3, 3), side * dice.between(2, 3.8), 0}; };
+  check("out by " + std::to_string(offset) + " from " + std::to_string(from) + " for " + std::to_string(size),
+        with_part(from, from + size, offset, lean), {facing(1), facing(-1)}, seed, failed(lean, offset), {thickness, 1500});
+}
+
+// A short sheet isn't a second face, and nor is a hoarding if the wall's own two were seen.
+static void test_a_true_wall_passes_with_a_sheet_a_thickness_away(unsigned seed) {
+  Dice dice{std::mt19937(seed)};
+  bool is_hoarding = dice.toss();
+  double size = is_hoarding ? dice.between(2, 4) : dice.between(0.6, 1.1), from = dice.between(0, wall_length - size);
+  std::vector<Point> stations{{dice.between(3, 9), dice.between(2.5, 3.8), 0}};
+  if (is_hoarding) stations.push_back(from_south);
+
+  check("a sheet from " + std::to_string(from) + " for " + std::to_string(size),
+        pour(0, wall_length) + sheet(from, from + size, dice.between(0.16, 0.32)), stations, seed, passed(0, 0), {thickness, 1500});
+}
+
 int main(int argc, char **argv) {
   EXPECT(argc == 3);
   for (int seed = 0; seed < std::atoi(argv[1]); seed++) {
@@ -99,6 +125,8 @@ int main(int argc, char **argv) {
   for (int seed = 0; seed < std::atoi(argv[2]); seed++) {
     test_a_part_that_is_out_is_never_passed(seed);
     test_a_true_wall_passes_just_if_every_part_was_seen(seed);
+    test_a_part_that_is_a_thickness_out_fails(seed);
+    test_a_true_wall_passes_with_a_sheet_a_thickness_away(seed);
   }
 
   EXPECT(wrong_count == 0);
