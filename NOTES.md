@@ -76,6 +76,8 @@
 - Each 2 m has to be seen on one face by itself, since slivers of the two don't add up. Its height
   is counted in 64ths, and six are enough, so a band of a little under a tenth may do. The least seen
   2 m is the one that has the least length at that height, on its better face.
+- Dust isn't a sight of a face, so a strip only counts toward a 2 m if it has a solid part with
+  nothing in front or behind, or is one line of at least eight points.
 - A strip is out of place if it's further from the design than `max_offset` and `max_lean` together
   allow at its height. Where every strip of a face is, for about 1.85 m, none of that was seen.
 - A surface is one connected piece, so a member that's cut up by shadows has several. Anything under

@@ -5,12 +5,13 @@ part terms/walls
 import ./coverage { Coverage, Sheet, Spot, coverage }
 import ./scan { Piece, Scan, is_among, is_facing }
 import ./shapes { PlanPoint, Plane, Point, Shape, is_coordinate }
+import ./sights { Sight, is_seen_throughout, unseen_part }
 import ./spread { Spread, centroid }
 import ./stretches { find_stretches }
 import ./strips { Zone }
 import ./thinning { thin }
 import ./verdicts { Criteria, Deviation, Finding, Measurement, judge, not_found }
-import ./views { View, is_seen_throughout, unseen_part }
+import ./views { View }
 
 // An upright, straight wall as it was designed. `start` and `end` are the ends of its center line,
 // and `bottom` and `top` are the levels of its foot and head.
@@ -48,6 +49,7 @@ pub fn Wall.check(self, scan: Scan, criteria: Criteria) -> Finding {
   }
 
   (left_view, right_view) = (@view(scan, criteria, half), @view(scan, criteria, -half))
+  (left_sight, right_sight) = (Sight.of(left_view), Sight.of(right_view))
   var parts = measure_parts(scan, criteria, left_view, left)
     + measure_parts(scan, criteria, right_view, right)
 
@@ -61,7 +63,8 @@ pub fn Wall.check(self, scan: Scan, criteria: Criteria) -> Finding {
   }
 
   finding = @judge_parts(scan, criteria, chosen, parts)
-  if finding.verdict is :passed(_) and unseen_part(left_view, right_view, criteria) is some(place) {
+  if finding.verdict is :passed(_)
+      and unseen_part(left_sight, right_sight, criteria) is some(place) {
     return Finding { ..finding, verdict: :unmeasured(:part_unseen), unseen_at: place }
   }
 

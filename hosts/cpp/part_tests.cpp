@@ -66,6 +66,16 @@ static void test_a_part_that_is_out_is_never_passed(unsigned seed) {
         not_passed, {thickness, dice.toss() ? 1500 : 2400});
 }
 
+// Near a scanner there's plenty of dust, which is all that's within reach of a face that isn't there.
+static void test_dust_is_not_a_sight_of_the_wall(unsigned seed) {
+  Dice dice{std::mt19937(seed)};
+  double size = dice.between(2, 3), from = dice.between(0, wall_length - size), to = from + size;
+  Solids solids = dice.toss() ? with_part(from, to, dice.between(-0.2, -0.11))
+                              : pour(0, from) + pour(to, wall_length) + screen(0, wall_length, -1.5);
+  Point facing{from + size / 2 + dice.between(-1, 1), dice.between(0.8, 3), 0};
+  check("dust from " + std::to_string(from), solids, {facing}, seed, not_passed);
+}
+
 // A true wall passes just if a third of every 2 m was seen, so a gap can be up to 1.33 m long. The
 // gap is a shadow, or an opening whose lintel is under a tenth of the height.
 static void test_a_true_wall_passes_just_if_every_part_was_seen(unsigned seed) {
@@ -119,6 +129,7 @@ int main(int argc, char **argv) {
   EXPECT(argc == 3);
   for (int seed = 0; seed < std::atoi(argv[1]); seed++) {
     test_known_unseen_parts(seed);
+    test_dust_is_not_a_sight_of_the_wall(23 + 23 * seed);  // The first two are among the dustiest.
     test_known_parts_that_are_a_thickness_out(seed);
   }
 

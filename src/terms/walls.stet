@@ -10,7 +10,7 @@ pub spec fn Wall.deserves_pass(self, scan: Scan, criteria: Criteria) -> Bool {
   (left, right) = (@stated_view(scan, criteria, half), @stated_view(scan, criteria, -half))
   @check_face(scan, criteria, half, half).is_sound(scan, criteria, left)
     and @check_face(scan, criteria, -half, -half).is_sound(scan, criteria, right)
-    and is_seen_throughout(left, right, criteria)
+    and is_seen_throughout(Sight.of(left), Sight.of(right), criteria)
     and (@passes_at(scan, criteria, half) and @passes_at(scan, criteria, -half)
       or @passes_alone_at(scan, criteria, half)
       or @passes_alone_at(scan, criteria, -half))

@@ -1,5 +1,5 @@
 import vectors { vec2, vec3 }
-import ./scenes { as_clutter, east, origin, panel, shaft, up }
+import ./scenes { as_clutter, dust, east, origin, panel, shaft, up }
 import ./shapes { Point }
 
 const zone = Zone { corner: origin, forward: vec2(1.0, 0.0), length: 6.0, height: 2.0, reach: 0.1 }
@@ -9,13 +9,17 @@ fn face(from: F64, to: F64, bottom: F64 = 0.0, offset: F64 = 0.0) -> List<Point>
   panel(vec3(from, offset, bottom), east * (to - from), up * (2.0 - bottom))
 }
 
+fn sight_of(points: [Point], within: Zone) -> Sight {
+  Sight.of(View.new(as_clutter(points), within))
+}
+
 fn unseen(
   left: [Point],
   right: [Point] = [],
   criteria: Criteria = Criteria {},
   within: Zone = zone,
 ) -> F64? {
-  unseen_part(View.new(as_clutter(left), within), View.new(as_clutter(right), within), criteria)
+  unseen_part(sight_of(left, within), sight_of(right, within), criteria)
 }
 
 type Decimeters = Int where 0 <= it <= 60
@@ -68,6 +72,15 @@ test "a recess or a sheet that's under 2 m long counts as seen" {
 test "props and what's out of reach aren't a sight of the wall" {
   props = List.filled_by(10, i => shaft(east * (3.1 + 0.3 * F64(i)), up * 2.0, 0.024)).flatten()
   expect unseen(face(0.0, 3.0) + each(props, face(3.0, 6.0, offset: 0.11))) is not none
+}
+
+test "dust isn't a sight of the wall, and a thin scan of it is" {
+  cloud = dust(vec3(3.0, -0.1, 0.0), vec3(3.0, 0.2, 2.0), each(300, 1000, 3000))
+  expect unseen(face(0.0, 3.0) + cloud) is not none
+
+  lines =
+    List.filled_by(12 * 15, i => vec3(3.1 + 0.25 * F64(i / 15), 0.0, 0.05 + 0.12 * F64(i % 15)))
+  expect unseen(face(0.0, 3.0) + lines) is none
 }
 
 test "a wall that's under 2 m long has no such part, and a very long one is soon done" {

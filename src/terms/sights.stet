@@ -1,14 +1,14 @@
 // The terms that the claims about a wall's unseen parts use. They have their own numbers and
 // formulas, so that a slip in the code doesn't change them too.
 
-part of views
+part of sights
 
 // Whether each 2 m of a wall, which has 39 whole strips, was seen on one face or the other.
-pub spec fn is_seen_throughout(left: View, right: View, criteria: Criteria) -> Bool {
+pub spec fn is_seen_throughout(left: Sight, right: Sight, criteria: Criteria) -> Bool {
   opaque
 
   wanted = criteria.min_girth_seen * 39.0
-  left.zone.length < 2.0 or every start in 0..=strip_at(left.zone.length) - 39 {
+  left.view.zone.length < 2.0 or every start in 0..=strip_at(left.view.zone.length) - 39 {
     F64(left.length_checked(start, criteria)) >= wanted
       or F64(right.length_checked(start, criteria)) >= wanted
   }
