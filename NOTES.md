@@ -8,6 +8,9 @@
 - **Is 2 m seen, if all that shows of it is out of place?** The ticket counts whatever is within
   reach, but a stretch is only measured over `min_height_seen`. So a part that's 40 mm out, and
   hidden up to half its height, would pass. Rule 5 forbids that, so it's refused as unseen.
+- **Is a sheet that's under 2 m long a second face?** A third of 2 m is enough for a stretch, so it
+  could be. On a wall whose other face wasn't seen anywhere it isn't, or any sheet that stood a
+  thickness away would fail a true wall, against rule 6. On any other wall it is.
 
 ## Rules that must always hold
 1. A point belongs to at most one surface, and lies on the surface that its label names.
@@ -54,6 +57,7 @@
 - If both faces are measured, the worse one is reported. If only one is, and another is measured a
   thickness beyond it, the wall fails as being out of place. If what's there was seen as well but is
   irregular, so is the wall.
+- For that rule on 2 m, a face is there if those 2 m of it were seen, over a tenth of the height.
 - The worst stretch is the one whose lean or offset is the largest multiple of its tolerance. Its
   offset is at the worse end of what was seen of it. A failed stretch outranks an irregular one.
 - A wall that's failed or irregular for a stretch reports the coverage of its better seen face, with

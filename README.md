@@ -61,11 +61,13 @@ still be measured as a stretch,** and fail a true wall or make it irregular, as 
 braced now and then do. Scan such a wall from nearer.
 
 You give no scanner positions, so the library doesn't know which side of a surface is solid, or what
-is hidden behind it. A wall that's a thickness out of place, give or take `max_offset`, can pass if
-only one face was scanned. If just a part of it is that far out, **it can pass from both sides, with
-a full girth.** An upright sheet that stands where a face should be, and hides nearly all of it,
-can pass too. The other way around, a hoarding that's about a thickness in front of the only measured
-face counts against the wall, if it's large enough to be taken for the second face of a misplaced one.
+is hidden behind it. A wall or a part of one that's a thickness out of place, give or take
+`max_offset`, **can pass if only one of its faces was seen.** Where 2 m has just one face within reach,
+and another is seen a thickness beyond it as well as a stretch has to be, the wall fails by that
+stretch's true offset, or is irregular if that face isn't flat. So a hoarding that's about a thickness
+in front of the only face that was seen there is taken for a second face, and counts against the wall.
+If the wall was only scanned from that side, it has to be 2 m long. An upright sheet that stands where
+a face should be, and hides nearly all of it, can pass.
 
 Members are taken to be designed upright, walls straight and columns round. A square column can be
 given as two walls, and then each direction is held to the tolerances by itself. **A member's size
@@ -170,10 +172,11 @@ For every call of `check_floor` that returns, whatever the scan:
   - A face passes as a whole, and neither face fails or is found to be stepped or bent.
   - Every stretch that's found on either face is regular and within tolerance.
   - If only one face passes, no failed or irregular face is found a thickness beyond it.
+  - Nor is one found a thickness beyond any 2 m that has only one face.
   - It's under 2 m long, or `min_girth_seen` of every 2 m is found on one face or the other.
 
-  Measuring a face, finding its steps, bends and stretches, and working out how much of each 2 m was
-  seen are only tested. A finding has an `unseen_at` exactly when a part wasn't seen, and that it's
+  Measuring a face, finding its steps, bends, stretches and second faces, and working out how much of
+  each 2 m was seen are only tested. A finding has an `unseen_at` exactly when a part wasn't seen, and that it's
   the right place is only tested.
 
 The limits and formulas that these rest on are written out a second time for the claims, in
@@ -197,6 +200,7 @@ All of this is on simulated scans with 2 mm of noise. **It hasn't been tried on 
 - That a wall isn't passed with 2 m standing 35 to 200 mm out, behind props or screens. A true one
   passes with a gap of up to 1.2 m, and not with one of 1.5 m or more. Under a ceiling at 3.2 m, a
   lintel of 0.33 m is enough, and one of 0.24 m isn't.
+- That a part that's about a thickness out, with both faces in view, fails by its own figures.
 - That a column, a wall or 2 m of a wall isn't passed if its top 0.4 m or more has slipped by enough
   to make a lean of 3 mm/m, from a scanner as close as 0.8 m. The members are 3.2 m high. A wall's top
   is still within reach, and a column's still rests on it. A top that's bent over by only about 20 mm

@@ -53,6 +53,21 @@ fn is_enough(length: Int, criteria: Criteria) -> Bool {
   F64(length) >= criteria.min_girth_seen * F64(min_strips)
 }
 
+// Returns where each 2 m starts that was seen, however it stands.
+pub fn Sight.seen_starts(self, criteria: Criteria) -> List<Int> {
+  var starts = List<Int>(), next = 0
+  for strip in @view.strips {
+    last = min(strip.number, strip_at(@view.zone.length) - min_strips)
+    for start in max(next, strip.number - min_strips + 1)..last + 1 {
+      if is_enough(@length_seen_from(start), criteria) { starts.push(start) }
+    }
+
+    next = strip.number + 1
+  }
+
+  starts
+}
+
 // Returns how many strips of the 2 m from `start` were seen, over a tenth of the height.
 fn Sight.length_seen_from(self, start: Int) -> Int {
   lengths = @levels.map(row => {

@@ -4,8 +4,9 @@
 import ./fitting { max_chance_gain }
 import ./scan { Scan, min_alignment_cosine }
 import ./shapes { Plane, Point, Shape }
+import ./sights { Sight }
 import ./spread { Spread, centroid }
-import ./strips { Strip, strip_at }
+import ./strips { Strip, Zone, strip_at }
 import ./verdicts { Criteria, Deviation, Measurement }
 import ./views { View, before, min_length, min_strips, row_count, rows }
 
@@ -59,6 +60,40 @@ pub fn find_stretches(scan: Scan, view: View, whole: Plane?, criteria: Criteria)
   }
 
   stretches
+}
+
+// A part that was built on the wrong side of its line has one face just where the other should be.
+// For each 2 m that has the `near` face and not the `other`, this returns how any face stands that
+// was seen a thickness beyond it, or none if that isn't flat. `shift` is the thickness, as in a
+// Zone.
+pub fn find_second_faces(
+  scan: Scan,
+  near: Sight,
+  other: Sight,
+  shift: F64,
+  criteria: Criteria,
+) -> List<Measurement?> {
+  other_starts = Set.of(other.seen_starts(criteria))
+  lone_starts = near.seen_starts(criteria).filter(start => not other_starts.has(start))
+  if near.view.zone.length < min_length or lone_starts.is_empty() { return [] }
+
+  // The scan's lines go on spreading from where they left the near face.
+  zone = Zone { ..near.view.zone, shift }
+  view = View.of(zone, Sight.of(View.new(scan, zone)).view.strips, near.view.max_gap)
+  face = Face { view, criteria, whole: none }
+
+  var found = List<Measurement?>()
+  for start in lone_starts {
+    span = view.between(start, start + min_strips)
+    if not face.is_seen(span, min_strips) { continue }
+
+    // On a wall that was only scanned from this side, anything short is a sheet in front of it.
+    if other_starts.is_empty() and not rows(zone, span).any(row => view.is_long(row)) { continue }
+
+    found.push(face.flat_stretch(scan, span, min_strips)?.measurement)
+  }
+
+  found
 }
 
 // Returns the strips of the shortest stretch from `start` that was seen, and its length in strips.

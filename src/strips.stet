@@ -9,7 +9,16 @@ import ./tubes { Tubes, max_tube_width }
 
 // The space in which a face is looked for, which is `reach` to either side of where it's designed.
 // `corner` is the foot of the face's start.
-pub data Zone { corner: Point, forward: PlanPoint, length: F64, height: F64, reach: F64 }
+pub data Zone {
+  corner: Point,
+  forward: PlanPoint,
+  length: F64,
+  height: F64,
+  reach: F64,
+
+  // For a face that's out of place, how far to the left of its design it's looked for.
+  shift: F64 = 0.0,
+}
 
 // Returns a vector as its parts along the face, to its left and up it.
 pub fn Zone.turn(self, vector: Point) -> Point {
@@ -21,7 +30,7 @@ pub fn Zone.relative(self, point: Point) -> Point { @turn(point - @corner) }
 // Whether a relative point is in it. It leaves out this margin at the foot and the head, where the
 // floor and the ceiling are.
 fn Zone.holds(self, at: Point, margin: F64) -> Bool {
-  0.0 <= at.x <= @length and at.y.abs() < @reach and margin < at.z < @height - margin
+  0.0 <= at.x <= @length and (at.y - @shift).abs() < @reach and margin < at.z < @height - margin
 }
 
 pub const strips_per_meter = 20.0

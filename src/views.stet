@@ -19,8 +19,13 @@ pub data View {
 
 pub fn View.new(scan: Scan, zone: Zone) -> View { View.of(zone, zone.strips(scan)) }
 
-pub fn View.of(zone: Zone, take strips: List<Strip>) -> View {
-  View { zone, max_gap: rows(zone, strips).map(max_gap).max() else usual_max_gap, strips }
+// A gap of up to `seen_gap` strips is already known to count as seen.
+pub fn View.of(zone: Zone, take strips: List<Strip>, seen_gap: Int = usual_max_gap) -> View {
+  View {
+    zone,
+    max_gap: rows(zone, strips).map(row => max_gap(row, seen_gap)).max() else seen_gap,
+    strips,
+  }
 }
 
 pub fn View.between(self, start: Int, end: Int) -> [Strip] {
@@ -69,8 +74,8 @@ const usual_max_gap = strip_at(0.3)
 // Away from the scanner, its lines spread by a little each time, to any width. So a gap is seen if
 // it's up to a quarter wider than another that is, give or take a strip. A prop or a shadow makes a
 // jump.
-fn max_gap(row: [Int]) -> Int {
-  var limit = usual_max_gap
+fn max_gap(row: [Int], seen_gap: Int) -> Int {
+  var limit = seen_gap
   for gap in gaps(row).sorted() {
     if gap <= limit { limit = max(limit, gap + gap / 4 + 1) }
   }

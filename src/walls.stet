@@ -7,7 +7,7 @@ import ./scan { Piece, Scan, is_among, is_facing }
 import ./shapes { PlanPoint, Plane, Point, Shape, is_coordinate }
 import ./sights { Sight, is_seen_throughout, unseen_part }
 import ./spread { Spread, centroid }
-import ./stretches { find_stretches }
+import ./stretches { find_second_faces, find_stretches }
 import ./strips { Zone }
 import ./thinning { thin }
 import ./verdicts { Criteria, Deviation, Finding, Measurement, judge, not_found }
@@ -52,6 +52,8 @@ pub fn Wall.check(self, scan: Scan, criteria: Criteria) -> Finding {
   (left_sight, right_sight) = (Sight.of(left_view), Sight.of(right_view))
   var parts = measure_parts(scan, criteria, left_view, left)
     + measure_parts(scan, criteria, right_view, right)
+    + find_second_faces(scan, left_sight, right_sight, @thickness, criteria)
+    + find_second_faces(scan, right_sight, left_sight, -@thickness, criteria)
 
   // A wall that was built on the wrong side of its line has one face just where the other should
   // be. Its second face, a thickness further on, gives it away.

@@ -211,6 +211,39 @@ test "a wall that fails stays failed, though a part of it wasn't seen" {
   expect finding.verdict is :failed(_) and finding.unseen_at is none
 }
 
+// Returns both faces of a wall whose last 2.5 m is this far to the left.
+fn with_end_at(offset: F64) -> List<(F64, F64, F64, F64)> {
+  [0.1, -0.1].flat_map(side => [(0.0, 4.5, side, side), (4.5, 7.0, side + offset, side + offset)])
+}
+
+test "a part that's about a thickness out fails by the whole distance" {
+  offset = each(0.2, -0.2, 0.14, -0.26)
+  expect check_long(with_end_at(offset)).verdict is :failed(measured)
+    and error_of(measured.offset, southeast.xy() * offset) < 0.001
+}
+
+test "that part is irregular if its second face isn't flat" {
+  ribs = List.filled_by(5, i => {
+    (from, out) = (4.5 + 0.5 * F64(i), if i % 2 == 0 { 0.28 } else { 0.32 })
+    (from, from + 0.5, out, out)
+  })
+
+  expect check_long([(0.0, 7.0, 0.1, 0.1), (0.0, 4.5, -0.1, -0.1)] + ribs).verdict
+    == :unmeasured(:irregular)
+}
+
+test "a second face counts if a third of it shows, unless the wall was only seen from its side" {
+  parts = [(0.0, 7.0, 0.1, 0.1), (5.5, 6.5, 0.3, 0.3)]
+  expect check_long(parts + [(0.0, 4.5, -0.1, -0.1)]).verdict is :failed(_)
+  expect check_long(parts).verdict is :passed(_)
+}
+
+test "a hoarding is taken for a second face, unless the wall's own is seen behind it" {
+  parts = [(0.0, 7.0, 0.1, 0.1), (4.5, 6.7, 0.3, 0.3)]
+  expect check_long(parts).verdict is :failed(_)
+  expect check_long(parts + [(0.0, 7.0, -0.1, -0.1)]).verdict is :passed(_)
+}
+
 test "one that's long enough to be the wall's other face, a thickness further on, fails it" {
   expect check_long([(0.0, 4.0, 0.1, 0.1), (4.0, 7.0, 0.21, 0.21)]).verdict is :failed(_)
 }

@@ -41,6 +41,9 @@ static void test_known_parts_that_are_a_thickness_out(unsigned seed) {
   for (double offset : {0.25, 0.2}) {
     check("3 m is about a thickness out", pour(0, 9) + pour(9, 12, 0, offset), {from_north, from_south}, seed, failed(0, offset));
   }
+
+  // From here, the scan's lines on the second face are 0.33 to 0.47 m apart.
+  check("2 m is a thickness out", pour(0, 10) + pour(10, 12, 0, -0.25), {{11.7, 1.09, 0}, {0.12, -1.01, 0}}, seed, failed(0, -0.25));
 }
 
 // A wall that's true, apart from this length of it.

@@ -3,14 +3,17 @@
 
 part of walls
 
-// A wall passes if a face does, nothing on either face is out, it isn't on the wrong side of its
+// A wall passes if a face does, nothing on either face is out, no part is on the wrong side of its
 // line, and every 2 m of it was seen.
 pub spec fn Wall.deserves_pass(self, scan: Scan, criteria: Criteria) -> Bool {
   half = @thickness / 2.0
   (left, right) = (@stated_view(scan, criteria, half), @stated_view(scan, criteria, -half))
+  (left_sight, right_sight) = (Sight.of(left), Sight.of(right))
   @check_face(scan, criteria, half, half).is_sound(scan, criteria, left)
     and @check_face(scan, criteria, -half, -half).is_sound(scan, criteria, right)
-    and is_seen_throughout(Sight.of(left), Sight.of(right), criteria)
+    and are_sound(find_second_faces(scan, left_sight, right_sight, @thickness, criteria), criteria)
+    and are_sound(find_second_faces(scan, right_sight, left_sight, -@thickness, criteria), criteria)
+    and is_seen_throughout(left_sight, right_sight, criteria)
     and (@passes_at(scan, criteria, half) and @passes_at(scan, criteria, -half)
       or @passes_alone_at(scan, criteria, half)
       or @passes_alone_at(scan, criteria, -half))
