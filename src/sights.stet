@@ -41,9 +41,9 @@ pub fn unseen_part(left: Sight, right: Sight, criteria: Criteria) -> F64? {
     if seen == 0 { break }  // Nothing is seen less, and a wall may run far beyond its scan.
   }
 
-  // The strips are a little under 2 m long, so at either end of the wall their middle is too near
-  // it.
   (_, start) = try least
+
+  // The whole strips are a little under 2 m, and the 2 m around them has to lie on the wall.
   middle = (F64(start) + F64(min_strips) / 2.0) / strips_per_meter
   max(min(middle, left.view.zone.length - min_length / 2.0), min_length / 2.0)
 }
@@ -79,14 +79,12 @@ fn Sight.length_seen_from(self, start: Int) -> Int {
   lengths.sorted()[level_count - level_count / 10]
 }
 
-// It's the same, but it's 0 if all that shows there is out of place. That may be too little to
+// Returns the same, or 0 if all that shows there is out of place. That may be too little to
 // measure as a stretch, and yet it's no sight of a sound wall.
 fn Sight.length_checked(self, start: Int, criteria: Criteria) -> Int {
   // Noise spills the wall on either side into the strip at each end.
-  solid = @view.between(start + 1, start + min_strips - 1).filter(strip => strip.is_solid)
-  is_out =
-    not solid.is_empty() and not solid.any(strip => strip.is_alone and is_in_place(strip, criteria))
-  if is_out { 0 } else { @length_seen_from(start) }
+  inner = @view.between(start + 1, start + min_strips - 1)
+  if inner.any(strip => is_in_place(strip, criteria)) { @length_seen_from(start) } else { 0 }
 }
 
 // Whether a face that's within tolerance could pass through it. It may be too low to show a lean.

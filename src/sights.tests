@@ -1,5 +1,5 @@
 import vectors { vec2, vec3 }
-import ./scenes { as_clutter, dust, east, origin, panel, shaft, up }
+import ./scenes { as_clutter, dust, east, north, origin, panel, shaft, up }
 import ./shapes { Point }
 
 const zone = Zone { corner: origin, forward: vec2(1.0, 0.0), length: 6.0, height: 2.0, reach: 0.1 }
@@ -81,6 +81,7 @@ test "dust isn't a sight of the wall, and a thin scan of it is" {
   lines =
     List.filled_by(12 * 15, i => vec3(3.1 + 0.25 * F64(i / 15), 0.0, 0.05 + 0.12 * F64(i % 15)))
   expect unseen(face(0.0, 3.0) + lines) is none
+  expect unseen(face(0.0, 3.0) + lines.map(point => point + north * 0.04)) is not none
 }
 
 test "a wall that's under 2 m long has no such part, and a very long one is soon done" {
