@@ -33,9 +33,18 @@ pub fn unseen_part(left: Sight, right: Sight, criteria: Criteria) -> F64? {
 
   var least: (Int, Int)? = none
   for start in 0..=strip_at(left.view.zone.length) - min_strips {
+    invariant if least is not none { not is_seen_throughout(left, right, criteria) }
+    invariant if least is none {
+      every at in 0..start { left.shows(at, criteria) or right.shows(at, criteria) }
+    }
+
     (a, b) = (left.length_checked(start, criteria), right.length_checked(start, criteria))
+    prove min_strips == 39
+    prove is_enough(a, criteria) == left.shows(start, criteria)
+    prove is_enough(b, criteria) == right.shows(start, criteria)
     if is_enough(a, criteria) or is_enough(b, criteria) { continue }
 
+    prove not is_seen_throughout(left, right, criteria)
     seen = max(a, b)
     if not (least is some((less, _)) and less <= seen) { least = (seen, start) }
     if seen == 0 { break }  // Nothing is seen less, and a wall may run far beyond its scan.

@@ -52,8 +52,16 @@ pub fn Wall.check(self, scan: Scan, criteria: Criteria) -> Finding {
   (left_sight, right_sight) = (Sight.of(left_view), Sight.of(right_view))
   var parts = measure_parts(scan, criteria, left_view, left)
     + measure_parts(scan, criteria, right_view, right)
-    + find_second_faces(scan, left_sight, right_sight, @thickness, criteria)
-    + find_second_faces(scan, right_sight, left_sight, -@thickness, criteria)
+    + @second_faces(scan, criteria, left_sight, right_sight)
+
+  prove identical(left_view, @stated_view(scan, criteria, half))
+  prove identical(right_view, @stated_view(scan, criteria, -half))
+  prove if criteria.is_valid() {
+    are_sound(parts, criteria)
+      == (left.is_sound(scan, criteria, left_view)
+        and right.is_sound(scan, criteria, right_view)
+        and @has_no_misplaced_part(scan, criteria, left_sight, right_sight))
+  }
 
   // A wall that was built on the wrong side of its line has one face just where the other should
   // be. Its second face, a thickness further on, gives it away.
@@ -82,6 +90,20 @@ fn Wall.view(self, scan: Scan, criteria: Criteria, side: F64) -> View {
     height: @top - @bottom,
     reach: @reach(criteria),
   })
+}
+
+// Returns how each 2 m stands that's on the wrong side of its line, with none if it's irregular.
+fn Wall.second_faces(
+  self,
+  scan: Scan,
+  criteria: Criteria,
+  left: Sight,
+  right: Sight,
+) -> List<Measurement?> {
+  claim are_sound(result, criteria) == @has_no_misplaced_part(scan, criteria, left, right)
+
+  find_second_faces(scan, left, right, @thickness, criteria)
+    + find_second_faces(scan, right, left, -@thickness, criteria)
 }
 
 // Returns how each stretch of a face stands, with none for one that's irregular. A face that failed

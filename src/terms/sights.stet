@@ -7,9 +7,13 @@ part of sights
 pub spec fn is_seen_throughout(left: Sight, right: Sight, criteria: Criteria) -> Bool {
   opaque
 
-  wanted = criteria.min_girth_seen * 39.0
   left.view.zone.length < 2.0 or every start in 0..=strip_at(left.view.zone.length) - 39 {
-    F64(left.length_checked(start, criteria)) >= wanted
-      or F64(right.length_checked(start, criteria)) >= wanted
+    left.shows(start, criteria) or right.shows(start, criteria)
   }
+}
+
+spec fn Sight.shows(self, start: Int, criteria: Criteria) -> Bool {
+  opaque
+
+  F64(@length_checked(start, criteria)) >= criteria.min_girth_seen * 39.0
 }

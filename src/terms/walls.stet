@@ -11,8 +11,7 @@ pub spec fn Wall.deserves_pass(self, scan: Scan, criteria: Criteria) -> Bool {
   (left_sight, right_sight) = (Sight.of(left), Sight.of(right))
   @check_face(scan, criteria, half, half).is_sound(scan, criteria, left)
     and @check_face(scan, criteria, -half, -half).is_sound(scan, criteria, right)
-    and are_sound(find_second_faces(scan, left_sight, right_sight, @thickness, criteria), criteria)
-    and are_sound(find_second_faces(scan, right_sight, left_sight, -@thickness, criteria), criteria)
+    and @has_no_misplaced_part(scan, criteria, left_sight, right_sight)
     and is_seen_throughout(left_sight, right_sight, criteria)
     and (@passes_at(scan, criteria, half) and @passes_at(scan, criteria, -half)
       or @passes_alone_at(scan, criteria, half)
@@ -53,6 +52,21 @@ spec fn Face.is_sound(self, scan: Scan, criteria: Criteria, view: View) -> Bool 
     and every stretch in find_stretches(scan, view, @plane, criteria) {
       stretch.measurement is some(measured) and measured.is_within(criteria)
     }
+}
+
+// Whether each face that's found a thickness beyond a lone 2 m, on either side, is regular and
+// within tolerance.
+spec fn Wall.has_no_misplaced_part(
+  self,
+  scan: Scan,
+  criteria: Criteria,
+  left: Sight,
+  right: Sight,
+) -> Bool {
+  opaque
+
+  are_sound(find_second_faces(scan, left, right, @thickness, criteria), criteria)
+    and are_sound(find_second_faces(scan, right, left, -@thickness, criteria), criteria)
 }
 
 spec fn are_sound(parts: [Measurement?], criteria: Criteria) -> Bool {
