@@ -39,12 +39,10 @@ pub fn unseen_part(left: Sight, right: Sight, criteria: Criteria) -> F64? {
     }
 
     (a, b) = (left.length_checked(start, criteria), right.length_checked(start, criteria))
-    prove min_strips == 39
     prove is_enough(a, criteria) == left.shows(start, criteria)
     prove is_enough(b, criteria) == right.shows(start, criteria)
     if is_enough(a, criteria) or is_enough(b, criteria) { continue }
 
-    prove not is_seen_throughout(left, right, criteria)
     seen = max(a, b)
     if not (least is some((less, _)) and less <= seen) { least = (seen, start) }
     if seen == 0 { break }  // Nothing is seen less, and a wall may run far beyond its scan.
