@@ -146,7 +146,13 @@ fn round_part(take patches: List<Patch>, noise: F64) -> Arc? {
       return Arc { patches, boards, radius }
     }
 
-    patch = patches.remove(try deviations.find_max_by(deviation => deviation))
+    // Beside a board the column seems to stand in. But where a top has slipped, one end of a ring
+    // may really do so, since it's the part below or the ceiling.
+    worst = try deviations.find_max_by(deviation => deviation.abs())
+    is_at_end = worst == 0 or worst == patches.size - 1
+    patch = patches.remove(
+      if is_at_end { worst } else { try deviations.find_max_by(deviation => deviation) }
+    )
     if patch.points.size >= min_board_points { boards.push(patch) }
   }
 
