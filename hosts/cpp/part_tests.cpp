@@ -28,6 +28,7 @@ static void test_known_unseen_parts(unsigned seed) {
   const Point west{3, 1.5, 0}, east{11, 3, 0};
   const Setup coarse{thickness, 1500};
   check("2 m is out, behind props", propped, {west}, seed, not_passed, coarse);
+  check("2 m is out, behind props", propped, {{2.9, 1.5, 0}}, seed, unseen(10, 12), coarse);
   check("2 m is out, behind props", propped, {west, east}, seed, failed(0, -0.04), coarse);
   check("it's true, behind props", pour(0, 12) + row, {west, east}, seed, passed(0, 0), coarse);
 
