@@ -1,10 +1,6 @@
 # Notes
 
 ## Open questions about the spec
-- **Should a long hoarding that's about a thickness from a face fail the wall?** What's out of reach
-  of a face counts as unseen, with one exception. If just one face is measured, another is looked
-  for a thickness beyond it, and fails the wall if it's seen well enough to be a whole face. That's
-  the only sign of a wall on the wrong side of its line, so rule 4 keeps it.
 - **Is 2 m seen, if all that shows of it is out of place?** The ticket counts whatever is within
   reach, but a stretch is only measured over `min_height_seen`. So a part that's 40 mm out, and
   hidden up to half its height, would pass. Rule 5 forbids that, so it's refused as unseen.
@@ -40,7 +36,7 @@
 - Whatever stands out from a column's ring by about 1 mm more than noise explains is left out as a
   board, even if it's a prop or a wall. It keeps its label, and still counts in the reported coverage.
   If leaving it out moves the figures by no more than 0.2 mm/m and 0.8 mm, it's kept in them.
-- A member is unmeasured, as irregular, if its points' root mean square distance from that fit is
+- A member is unmeasured, as irregular, if its points' root mean square distance from its fit is
   over half of `max_distance`.
 - A gap counts as seen if it's no wider than four times the resolution, and no more than a twelfth
   of the height or girth. Coverage is of the designed size, so a member that's built short has less.
@@ -57,7 +53,7 @@
 - If both faces are measured, the worse one is reported. If only one is, and another is measured a
   thickness beyond it, the wall fails as being out of place. If what's there was seen as well but is
   irregular, so is the wall.
-- For that rule on 2 m, a face is there if those 2 m of it were seen, over a tenth of the height.
+- Where that's asked of a stretch, a face is there if a tenth of its height was seen, as for any 2 m.
 - The worst stretch is the one whose lean or offset is the largest multiple of its tolerance. Its
   offset is at the worse end of what was seen of it. A failed stretch outranks an irregular one.
 - A wall that's failed or irregular for a stretch reports the coverage of its better seen face, with

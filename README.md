@@ -49,8 +49,9 @@ checked for its place, and not for its lean.
 Points can't tell a wide hoarding from a misplaced pour, so there are two limits:
 
 - **2 m long.** Anything that long near a face counts against the wall, apart from tubes and bands of
-  under about a tenth of its height. A shorter sheet doesn't, unless it has over a tenth of the
-  face's points, runs along most of what was seen of the face, or is all that was seen of a stretch.
+  under about a tenth of its height, even if such a band is a top that has slipped. A shorter sheet
+  doesn't, unless it has over a tenth of the face's points, runs along most of what was seen of the
+  face, or is all that was seen of a stretch.
 - **0.1 m from the designed face.** That's how far a face is looked for. It's twice `max_offset` if
   that's more, but never over half of the wall's thickness. Anything further out counts as unseen,
   even a misplaced pour.
