@@ -3,7 +3,8 @@
 ## Open questions about the spec
 - **Is 2 m seen, if all that shows of it is out of place?** The ticket counts whatever is within
   reach, but a stretch is only measured over `min_height_seen`. So a part that's 40 mm out, and
-  hidden up to half its height, would pass. Rule 5 forbids that, so it's refused as unseen.
+  hidden up to half its height, would pass. Rule 5 forbids that, so it's refused as unseen. A part
+  that's hidden like that and only leans can still pass, since too little shows to measure a lean.
 - **Is a sheet that's under 2 m long a second face?** A third of 2 m is enough for a stretch, so it
   could be. On a wall whose other face wasn't seen anywhere it isn't, or any sheet that stood a
   thickness away would fail a true wall, against rule 6. On any other wall it is.

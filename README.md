@@ -177,8 +177,8 @@ For every call of `check_floor` that returns, whatever the scan:
   - It's under 2 m long, or `min_girth_seen` of every 2 m is found on one face or the other.
 
   Measuring a face, finding its steps, bends, stretches and second faces, and working out how much of
-  each 2 m was seen are only tested. A finding has an `unseen_at` exactly when a part wasn't seen, and that it's
-  the right place is only tested.
+  each 2 m was seen are only tested. A finding has an `unseen_at` exactly when a part wasn't seen.
+  That it's the right place is only tested.
 
 The limits and formulas that these rest on are written out a second time for the claims, in
 src/terms/, so that a slip in the code's own doesn't change both.
@@ -197,7 +197,8 @@ All of this is on simulated scans with 2 mm of noise. **It hasn't been tried on 
   ring of boards, 2 of 1,000 were just outside those figures.
 - That a wall with 2 m or more out of tolerance isn't passed, wherever the scanner stood, and that a
   flat wall keeps its verdict. The worst stretch's figures are within 0.5 mm/m and 2 mm. A stretch
-  that's skewed on the plan is measured only as far as the last line of the scan on it.
+  that's skewed on the plan is measured only as far as the last line of the scan on it. One that only
+  leans can pass if less than `min_height_seen` of it shows.
 - That a wall isn't passed with 2 m standing 35 to 200 mm out, behind props or screens. A true one
   passes with a gap of up to 1.2 m, and not with one of 1.5 m or more. Under a ceiling at 3.2 m, a
   lintel of 0.33 m is enough, and one of 0.24 m isn't.
