@@ -46,9 +46,9 @@ fi
 grep C1 dist/design.txt > dist/one.txt
 expect_site 1 '^C1 .* UNMEASURED: too little' dist/one.txt dist/scan.xyz
 
-# W2 runs north from y = 0 to 6, so this one has 3 m that isn't there.
-echo 'wall W9 -1.5 0 -1.5 9 0.25 0 3.2' > dist/one.txt
-expect_site 1 "^W9 .* UNMEASURED: a part of it wasn't seen, around 7\.[0-9] m from its start$" dist/one.txt dist/scan.xyz
+# W2 runs north from y = 0 to 6, so this one has 1.5 m that isn't there.
+echo 'wall W9 -1.5 0 -1.5 7.5 0.25 0 3.2' > dist/one.txt
+expect_site 1 "^W9 .* UNMEASURED: a part of it wasn't seen, around 6\.5 m from its start$" dist/one.txt dist/scan.xyz
 
 printf '0 0 0\n1 2\n' > dist/short.xyz
 expect_site 2 "short.xyz:2: can't understand" dist/design.txt dist/short.xyz
