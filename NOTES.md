@@ -1,13 +1,7 @@
 # Notes
 
 ## Open questions about the spec
-- **Is 2 m seen, if all that shows of it is out of place?** The ticket counts whatever is within
-  reach, but a stretch is only measured over `min_height_seen`. So a part that's 40 mm out, and
-  hidden up to half its height, would pass. Rule 5 forbids that, so it's refused as unseen. A part
-  that's hidden like that and only leans can still pass, since too little shows to measure a lean.
-- **Is a sheet that's under 2 m long a second face?** A third of 2 m is enough for a stretch, so it
-  could be. On a wall whose other face wasn't seen anywhere it isn't, or any sheet that stood a
-  thickness away would fail a true wall, against rule 6. On any other wall it is.
+None.
 
 ## Rules that must always hold
 1. A point belongs to at most one surface, and lies on the surface that its label names.
@@ -24,6 +18,9 @@
 8. A call that's refused leaves the caller's labels as they were.
 9. A board never gets a column passed that leans more than 0.5 mm/m over the tolerance, within the
    limits that README.md gives.
+10. A rectangular column is never passed unless it was measured in both directions, and all four
+    edges are within tolerance.
+11. A rectangular column that's true passes if it was seen well enough, at any angle.
 
 ## Other rules
 - Lean and offset come from one cylinder or plane, fitted to the member's points between its bottom
@@ -81,6 +78,18 @@
   nothing in front or behind, or is one line of at least eight points.
 - A strip is out of place if it's further from the design than `max_offset` and `max_lean` together
   allow at its height. Where every strip of a face is, for about 1.85 m, none of that was seen.
+- On a wall whose other face wasn't seen anywhere, a sheet that's under 2 m long isn't a second face.
+  On any other wall it is.
+- A rectangular column's girth is its perimeter, and its coverage is of the four faces together. Each
+  face is looked for as a wall's is, and counts if enough of its own width and height was seen.
+- A rectangular column's reasons come in this order: not found, too little girth, too little height,
+  seen in only one direction, irregular. It's measured only if two neighboring faces count.
+- A face that doesn't count is taken to be parallel to its opposite, the designed size away. The lean
+  and the offset are each the worst of the four edges where the faces' planes meet.
+- Only a passed or failed rectangular column has a twist, which is the mean of the faces that count.
+  It has a width or a depth only if both of those faces count. None of the three has a tolerance.
+- Boards, props and a wall that it's built into are never measured in a rectangular column's place,
+  and a top that has slipped counts against it. Where the points can't settle it, it's irregular.
 - A surface is one connected piece, so a member that's cut up by shadows has several. Anything under
   80 cells of the thinned scan, or under about four cells wide, is clutter.
 - A scan that has any point that's NaN, infinite or over 1e9 m out is refused, so drop a scanner's
