@@ -19,6 +19,9 @@ pub type Shape = plane(Plane) | cylinder(Cylinder)
 
 pub fn Plane.distance(self, point: Point) -> F64 { (point - @center).dot(@normal).abs() }
 
+// Returns how far a point is from it on the side that its normal points to, so behind is negative.
+pub fn Plane.height_of(self, point: Point) -> F64 { (point - @center).dot(@normal) }
+
 // Returns the shortest vector from the axis to a point.
 pub fn Cylinder.spoke(self, point: Point) -> Point {
   from_center = point - @center
