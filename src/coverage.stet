@@ -7,8 +7,8 @@ pub data Coverage {
   // How much of the height was seen at levels where enough of the girth was too.
   height: F64 = 0.0,
 
-  // How much of a column's circumference or a wall's length was seen, at the median of the levels
-  // that were seen at all.
+  // How much of a column's circumference or perimeter, or a wall's length, was seen, at the median
+  // of the levels that were seen at all.
   girth: F64 = 0.0,
 }
 

@@ -80,6 +80,15 @@ pub fn Scan.select(
   parts
 }
 
+// Returns what `select` does, with the clutter that's inside the same bounds.
+pub fn Scan.part(self, is_wanted: fn(Shape) -> Bool, is_inside: fn(Point) -> Bool) -> Scan {
+  Scan {
+    pieces: @select(is_wanted, is_inside),
+    clutter: @clutter.filter(point => is_inside(point)),
+    search: @search,
+  }
+}
+
 pub spec fn Piece.is_cut_from(
   self,
   scan: Scan,

@@ -50,6 +50,13 @@ pub fn shaft(
   })
 }
 
+// Returns points on the sides of a prism, whose foot runs through these corners in order.
+pub fn prism(corners: [Point], rise: Point) -> List<Point> {
+  List
+    .filled_by(corners.size - 1, i => panel(corners[i], corners[i + 1] - corners[i], rise))
+    .flatten()
+}
+
 // Moves each point by a normal error with this standard deviation, in each direction.
 pub fn noisy(points: [Point], deviation: F64 = 0.002, seed: Int = 1) -> List<Point> {
   var rng = random.new(seed)

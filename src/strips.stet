@@ -79,7 +79,7 @@ pub fn Strip.split(self, max_distance: F64) -> List<Strip> {
 
 // The search may take a narrow part of a face for a cylinder. A pipe or a duct is smaller than
 // this.
-const min_flat_radius = 1.0
+pub const min_flat_radius = 1.0
 
 // Returns the strips in order of their numbers. Clutter is looked at too, since the search finds no
 // surface where the scan's lines are far apart.

@@ -12,7 +12,7 @@ pub data Criteria {
   max_offset: F64 = 0.025,
 
   // The fractions that have to be seen for it to be measured. The girth is a column's circumference
-  // or a wall's length. One scanner position sees a little under half of a column.
+  // or perimeter, or a wall's length. One scanner position sees a little under half of a column.
   min_height_seen: F64 = 0.6,
   min_girth_seen: F64 = 1.0 / 3.0,
 }
@@ -36,7 +36,8 @@ pub fn Deviation.distance(self, other: Deviation) -> F64 {
 }
 
 pub data Measurement {
-  // How far it moves sideways for each meter that it rises.
+  // How far it moves sideways for each meter that it rises. For a rectangular column, this and the
+  // offset are each the worst of its four edges'.
   lean: Deviation,
 
   // How far its foot is from the design. For a wall or a stretch of one, that's at whichever end
@@ -56,6 +57,9 @@ pub type Reason =
   // A wall would have passed, but some 2 m of it wasn't seen. The finding says where.
   | part_unseen
 
+  // A rectangular column was seen in only one direction: no two neighboring faces were seen enough.
+  | one_direction
+
 // `unmeasured` is first, so that a verdict that C has only zeroed isn't a pass.
 pub type Verdict = unmeasured(Reason) | failed(Measurement) | passed(Measurement)
 
@@ -65,6 +69,13 @@ pub data Finding {
 
   // If a part of a wall wasn't seen, how far the middle of its least seen 2 m is from its start.
   unseen_at: F64? = none,
+
+  // Only a passed or failed rectangular column has these. The twist is how far the faces that were
+  // measured are turned from the design on average, in degrees counterclockwise. Each size is at
+  // the foot, and is only given if both of its faces were measured.
+  twist: F64? = none,
+  built_width: F64? = none,
+  built_depth: F64? = none,
 }
 
 pub const not_found = Finding { verdict: :unmeasured(:not_found), seen: Coverage {} }
@@ -75,7 +86,7 @@ pub spec fn Finding.follows(self, criteria: Criteria) -> Bool {
   (@unseen_at is not none) == (@verdict is :unmeasured(:part_unseen)) and match @verdict {
     :passed(measured) => is_seen and measured.is_within(criteria)
     :failed(measured) => is_seen and not measured.is_within(criteria)
-    :unmeasured(:irregular | :part_unseen) => is_seen
+    :unmeasured(:irregular | :part_unseen | :one_direction) => is_seen
     :unmeasured(_) => not is_seen
   }
 }

@@ -192,9 +192,11 @@ fn share_of_tolerance(measured: Measurement, criteria: Criteria) -> F64 {
 const usual_reach = 0.1
 
 // How far from its design a face is looked for.
-fn Wall.reach(self, criteria: Criteria) -> F64 {
-  min(@thickness / 2.0, max(usual_reach, 2.0 * criteria.max_offset))
+pub fn reach_for(thickness: F64, criteria: Criteria) -> F64 {
+  min(thickness / 2.0, max(usual_reach, 2.0 * criteria.max_offset))
 }
+
+fn Wall.reach(self, criteria: Criteria) -> F64 { reach_for(@thickness, criteria) }
 
 // Planes that are near a face and aren't part of it, such as a board or a recess, are ignored up to
 // this share of the points. Past that, there's no telling which of them is the wall.

@@ -1,0 +1,134 @@
+// Finds one face of a rectangular column. It goes by the points and not by the search's planes,
+// since those run on into a flush wall, and miss a narrow face.
+
+import random
+import ./coverage { Sheet, Spot, coverage }
+import ./outlines { Outline, Side, next, previous }
+import ./scan { Scan, is_facing }
+import ./shapes { Plane, Point }
+import ./spread { Spread }
+import ./strips { Zone, min_flat_radius }
+import ./thinning { thin }
+import ./tubes { Tubes }
+import ./verdicts { Criteria }
+
+// A face that's irregular or flat counts.
+pub type State = unseen | irregular | flat(Plane)
+
+// `points` are what was seen of it.
+pub data Face { state: State, points: List<Point> }
+
+pub fn Face.counts(self) -> Bool { @state is not :unseen }
+
+// Where a face is looked for: between its neighbors' planes, as far as those are known. So a column
+// that's out of place is followed, and a wall that carries on from its face is left out.
+pub data Window { zone: Zone, start: Plane, end: Plane }
+
+pub fn Window.of(outline: Outline, side: Side) -> Window {
+  Window {
+    zone: outline.design[side],
+    start: outline.plane(previous(side)),
+    end: outline.plane(next(side)),
+  }
+}
+
+// Returns how far a point is from the nearer end, which is negative outside.
+fn Window.inset(self, point: Point) -> F64 { -max(@start.height_of(point), @end.height_of(point)) }
+
+pub fn Window.spot(self, point: Point) -> Spot {
+  Spot { along: min(-@start.height_of(point), @zone.length), up: point.z - @zone.corner.z }
+}
+
+// Returns what's within reach of a face's designed plane, apart from tubes and other round things.
+pub fn within_reach(scan: Scan, zone: Zone) -> List<Point> {
+  // The search may take a face that's narrow or bent for a cylinder, but not for one that's thinner
+  // than the face is wide.
+  min_radius = min(zone.length / 2.0, min_flat_radius)
+  pieces = scan.select(
+    shape => is_facing(shape, zone.forward.perpendicular())
+      or (shape is :cylinder(cylinder) and cylinder.radius >= min_radius),
+    point => zone.relative(point).y.abs() < zone.reach,
+  )
+
+  tubes = Tubes.among(scan.clutter.map(point => zone.relative(point)), scan.search.max_distance)
+  pieces.flat_map(piece => piece.points) + scan.clutter.filter(point => {
+    at = zone.relative(point)
+    at.y.abs() < zone.reach and not tubes.has(at)
+  })
+}
+
+// Returns about where the face is, if it counts. `near` is what's within reach of it.
+pub fn Window.locate(self, scan: Scan, criteria: Criteria, near: [Point]) -> Plane? {
+  points = near.filter(point => @inset(point) >= 0.0)
+  if @is_seen(scan, criteria, points) { @rough_plane(scan, points) } else { none }
+}
+
+pub fn Window.face(self, scan: Scan, criteria: Criteria, near: [Point]) -> Face {
+  points = near.filter(point => @inset(point) >= 0.0)
+  rough = @rough_plane(scan, points) else return Face { state: :unseen, points: [] }
+  on_plane = points.filter(point => rough.distance(point) <= scan.search.max_distance)
+  if not @is_seen(scan, criteria, points) { return Face { state: :unseen, points: on_plane } }
+
+  plane = @flat_plane(scan, points) else return Face { state: :irregular, points }
+  is_seen = @is_seen(scan, criteria, on_plane)
+  Face { state: if is_seen { :flat(plane) } else { :unseen }, points: on_plane }
+}
+
+// A gap that's seen is at most a twelfth of a sheet. This one is twice the face's width, so that a
+// narrow face still counts at a slant, and yet two lines of the scan don't make a third of it.
+fn Window.is_seen(self, scan: Scan, criteria: Criteria, points: [Point]) -> Bool {
+  sheet = Sheet { girth: 2.0 * @zone.length, height: @zone.height, is_ring: false }
+  min_girth = criteria.min_girth_seen / 2.0
+  seen = coverage(points.map(point => @spot(point)), sheet, scan.max_gap(), min_girth)
+  seen.girth >= min_girth and seen.height >= criteria.min_height_seen
+}
+
+fn Window.thin(self, points: [Point]) -> List<Point> {
+  sheet = Sheet { girth: @zone.length, height: @zone.height, is_ring: false }
+  thin(points, sheet, point => @spot(point))
+}
+
+// If a third of the samples are on the face, all of these miss it about once in 2,000 times.
+const trials = 200
+const samples_per_trial = 400
+
+// A board is in front of a face, so a sample that's behind a plane outweighs one that's on it.
+const behind_weight = 2.0
+
+// Tries planes through three samples at random, and refits the best to the samples that are on it.
+fn Window.rough_plane(self, scan: Scan, points: [Point]) -> Plane? {
+  var samples = @thin(points), rng = random.new(scan.search.seed)
+  if samples.is_empty() { return none }
+
+  rng.shuffle(edit samples)
+  planes = List
+    .filled_by(trials, _ => List.filled_by(3, _ => samples[rng.below(samples.size)]))
+    .filter_map(three => @plane_through(three))
+
+  band = scan.search.max_distance / 2.0
+  best = try planes.max_by(plane => samples.first_items(samples_per_trial).sum(sample => {
+    height = plane.height_of(sample) / band
+    if height < -2.0 { -behind_weight } else { max(1.0 - height * height, 0.0) }
+  }))
+
+  @plane_through(samples.filter(sample => best.distance(sample) <= band))
+}
+
+// Returns the plane of least squares with its normal outward, if it faces roughly as designed.
+fn Window.plane_through(self, points: [Point]) -> Plane? {
+  if points.is_empty() { return none }
+
+  plane = try Spread.of(points).plane()
+  outward = @zone.forward.perpendicular()
+  if not is_facing(:plane(plane), outward) { return none }
+  Plane { ..plane, normal: plane.normal * F64(1.0).copysign(plane.normal.xy().dot(outward)) }
+}
+
+const max_chamfer = 0.025
+
+// Returns none if the points aren't one flat face, apart from its chamfers.
+fn Window.flat_plane(self, scan: Scan, points: [Point]) -> Plane? {
+  inner = points.filter(point => @inset(point) > max_chamfer + scan.search.max_distance / 2.0)
+  plane = try @plane_through(@thin(inner))
+  if scan.is_close_fit(:plane(plane), inner) { plane } else { none }
+}
