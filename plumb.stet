@@ -7,13 +7,14 @@ import parallel
 import ./src/columns { Column }
 import ./src/extraction { unlabeled }
 import ./src/labeling { Surface, find_surfaces, labels_for }
+import ./src/rectangles { Rectangle }
 import ./src/scan { Scan }
 import ./src/search { Search }
 import ./src/shapes { Point, Shape, is_coordinate }
 import ./src/verdicts { Criteria, Finding }
 import ./src/walls { Wall }
 
-pub type Member = column(Column) | wall(Wall)
+pub type Member = column(Column) | wall(Wall) | rectangle(Rectangle)
 
 pub data Settings { search: Search = Search {}, criteria: Criteria = Criteria {} }
 
@@ -163,6 +164,7 @@ fn Member.is_valid(self, search: Search) -> Bool {
   match self {
     :column(column) => column.is_valid(search)
     :wall(wall) => wall.is_valid()
+    :rectangle(rectangle) => rectangle.is_valid()
   }
 }
 
@@ -176,5 +178,6 @@ fn Member.check(self, scan: Scan, criteria: Criteria) -> Finding {
   match self {
     :column(column) => column.check(scan, criteria)
     :wall(wall) => wall.check(scan, criteria)
+    :rectangle(rectangle) => rectangle.check(scan, criteria)
   }
 }

@@ -11,6 +11,15 @@ const wall = Wall {
   top: 2.0,
 }
 
+const rectangle = Rectangle {
+  center: vec2(0.2, -0.2),
+  width: 0.4,
+  depth: 0.4,
+  angle: 0.0,
+  bottom: 0.0,
+  top: 2.0,
+}
+
 // Returns why a call is refused, having checked that its labels were left alone.
 fn refusal(points: [Point], settings: Settings = Settings {}, design: [Member] = []) -> Problem? {
   var labels = List<i32>.filled(points.size, 77)
@@ -89,6 +98,22 @@ test "a member that makes no sense is refused" {
   expect refusal([origin], design: [:column(column), member]) == some(:bad_member(1))
 }
 
+test "a rectangular column that makes no sense is refused" {
+  (bad, size) = (each(F64.nan(), F64.infinity(), 1.1e9, -1.1e9), each(0.0, -0.4))
+  member = each(
+    Rectangle { ..rectangle, center: vec2(bad, 0.0) },
+    Rectangle { ..rectangle, center: vec2(0.0, bad) },
+    Rectangle { ..rectangle, width: each(bad, size) },
+    Rectangle { ..rectangle, depth: each(bad, size) },
+    Rectangle { ..rectangle, angle: bad },
+    Rectangle { ..rectangle, bottom: bad },
+    Rectangle { ..rectangle, top: each(bad, size) },
+  )
+
+  expect refusal([origin], design: [:rectangle(rectangle), :rectangle(member)])
+    == some(:bad_member(1))
+}
+
 fn room() -> List<Point> {
   noisy(
     panel(origin, east * 2.0, north)
@@ -151,6 +176,13 @@ test "no settings or design make it panic" (picks: [u8; 9]) {
       end: vec2(length, 0.0),
       thickness,
       bottom: 0.0,
+      top: height,
+    }),
+    :rectangle(Rectangle {
+      ..rectangle,
+      width: length,
+      depth: thickness,
+      angle: radius,
       top: height,
     }),
   ]

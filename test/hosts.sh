@@ -8,7 +8,7 @@ hosts/cpp/build.sh
 # These run side by side, to save time. Each is waited for, even if another fails.
 runs='' failed=0
 for run in 'tests 2 1200 3' 'wall_tests 1 0' 'wall_tests 0 8' 'part_tests 1 0' 'part_tests 0 8' \
-  'slip_tests 2 0' 'slip_tests 0 12' 'board_tests 4 12'; do
+  'slip_tests 2 0' 'slip_tests 0 12' 'board_tests 4 12' 'rectangle_tests 4'; do
   dist/$run &
   runs="$runs $!"
 done
@@ -49,6 +49,31 @@ expect_site 1 '^C1 .* UNMEASURED: too little' dist/one.txt dist/scan.xyz
 # W2 runs north from y = 0 to 6, so this one has 1.5 m that isn't there.
 echo 'wall W9 -1.5 0 -1.5 7.5 0.25 0 3.2' > dist/one.txt
 expect_site 1 "^W9 .* UNMEASURED: a part of it wasn't seen, around 6\.5 m from its start$" dist/one.txt dist/scan.xyz
+
+# Prints points on the faces of a 600 by 300 column that's turned 1.5 degrees. Its argument is how many.
+faces() {
+  awk -v count="$1" 'BEGIN {
+    split("-0.3 0.3 0.3 -0.3", x); split("0.15 0.15 -0.15 -0.15 0.15", y); x[5] = x[1]
+    c = cos(0.02618); s = sin(0.02618)
+    for (k = 1; k <= count; k++) for (i = 0; i < 40; i++) for (z = 0; z <= 3; z += 0.02) {
+      u = x[k] + (x[k + 1] - x[k]) * i / 40; v = y[k] + (y[k + 1] - y[k]) * i / 40
+      print 5 + c * u - s * v, 7 + s * u + c * v, z
+    }
+  }' > dist/faces.xyz
+}
+
+echo 'rectangle R1 5 7 0.3 0.6 90 0 3' > dist/one.txt
+faces 4
+expect_site 0 '^R1 .* passed .* 8\.8 mm .*, twist 1\.50 degrees, width 300\.0 mm, depth 600\.0 mm$' dist/one.txt dist/faces.xyz
+faces 3
+expect_site 0 '^R1 .* passed .*, twist 1\.50 degrees, width 300\.0 mm$' dist/one.txt dist/faces.xyz
+
+echo 'rectangle R2 5 7 0.6 0.2 0 0 3' > dist/one.txt
+faces 1
+expect_site 1 '^R2 .* UNMEASURED: seen in only one direction$' dist/one.txt dist/faces.xyz
+
+echo 'rectangle R3 5 7 0.6 0 0 0 3' > dist/one.txt
+expect_site 2 'member 0 has a bad' dist/one.txt /dev/null
 
 printf '0 0 0\n1 2\n' > dist/short.xyz
 expect_site 2 "short.xyz:2: can't understand" dist/design.txt dist/short.xyz

@@ -32,6 +32,13 @@ inline plumb_Member wall(const plumb_Wall &wall) {
   return member;
 }
 
+inline plumb_Member rectangle(const plumb_Rectangle &rectangle) {
+  plumb_Member member{};
+  member.kind = plumb_Member_rectangle;
+  member.rectangle = rectangle;
+  return member;
+}
+
 // Throws std::invalid_argument if the input is refused, and the labels are then as they were.
 // Throws std::runtime_error if the call stops, as it does without memory, and they're then garbage.
 inline Report check_floor(const std::vector<Point> &points, const std::vector<plumb_Member> &design,

@@ -47,6 +47,10 @@ static Design read_design(const std::string &path) {
       plumb_Wall w{};
       fields >> w.start.x >> w.start.y >> w.end.x >> w.end.y >> w.thickness >> w.bottom >> w.top;
       design.members.push_back(plumb::wall(w));
+    } else if (kind == "rectangle") {
+      plumb_Rectangle r{};
+      fields >> r.center.x >> r.center.y >> r.width >> r.depth >> r.angle >> r.bottom >> r.top;
+      design.members.push_back(plumb::rectangle(r));
     } else {
       return false;
     }
@@ -78,13 +82,17 @@ static uint64_t parse_seed(const char *text) {
   return seed;
 }
 
-static const char *describe(plumb_Reason reason, bool is_column) {
+static const char *describe(plumb_Reason reason, const plumb_Member &member) {
+  bool is_column = member.kind == plumb_Member_column;
   switch (reason) {
     case plumb_Reason_not_found: return "not found";
-    case plumb_Reason_too_little_girth: return is_column ? "too little circumference seen" : "too little length seen";
+    case plumb_Reason_too_little_girth:
+      if (member.kind == plumb_Member_rectangle) return "too little girth seen";
+      return is_column ? "too little circumference seen" : "too little length seen";
     case plumb_Reason_too_little_height: return "too little height seen";
     case plumb_Reason_irregular: return is_column ? "not one straight cylinder" : "not one flat face";
     case plumb_Reason_part_unseen: return "a part of it wasn't seen";
+    case plumb_Reason_one_direction: return "seen in only one direction";
   }
 
   throw std::logic_error("unknown reason");
@@ -102,7 +110,7 @@ static void print_finding(const std::string &name, const plumb_Member &member, c
 
   const plumb_Verdict &verdict = finding.verdict;
   if (verdict.kind == plumb_Verdict_unmeasured) {
-    std::printf("UNMEASURED: %s", describe(verdict.unmeasured, member.kind == plumb_Member_column));
+    std::printf("UNMEASURED: %s", describe(verdict.unmeasured, member));
     if (finding.unseen_at.is_some) std::printf(", around %.1f m from its start", finding.unseen_at.value);
     std::printf("\n");
     return;
@@ -110,8 +118,12 @@ static void print_finding(const std::string &name, const plumb_Member &member, c
 
   bool is_passed = verdict.kind == plumb_Verdict_passed;
   auto [lean, offset] = is_passed ? verdict.passed : verdict.failed;
-  std::printf("%-7s %5.2f mm/m %-2s %6.1f mm %s\n", is_passed ? "passed" : "FAILED", lean.amount * 1000,
+  std::printf("%-7s %5.2f mm/m %-2s %6.1f mm %s", is_passed ? "passed" : "FAILED", lean.amount * 1000,
               compass(lean), offset.amount * 1000, compass(offset));
+  if (finding.twist.is_some) std::printf(", twist %.2f degrees", finding.twist.value);
+  if (finding.built_width.is_some) std::printf(", width %.1f mm", finding.built_width.value * 1000);
+  if (finding.built_depth.is_some) std::printf(", depth %.1f mm", finding.built_depth.value * 1000);
+  std::printf("\n");
 }
 
 int main(int argc, char **argv) try {

@@ -65,6 +65,12 @@ spec fn is_usable_member(member: Member, search: Search) -> Bool {
         and 0.0 < wall.thickness <= 1e9
         and -1e9 <= wall.bottom < wall.top <= 1e9
     }
+    :rectangle(rectangle) => is_on_site(rectangle.center.x)
+      and is_on_site(rectangle.center.y)
+      and 0.0 < rectangle.width <= 1e9
+      and 0.0 < rectangle.depth <= 1e9
+      and -1e9 <= rectangle.angle <= 1e9
+      and -1e9 <= rectangle.bottom < rectangle.top <= 1e9
   }
 }
 
@@ -102,5 +108,6 @@ spec fn Member.was_seen(self, scan: Scan, criteria: Criteria, finding: Finding) 
   match self {
     :column(column) => column.was_seen(scan, criteria, finding.seen)
     :wall(wall) => wall.was_seen(scan, criteria, finding)
+    :rectangle(_) => true  // This isn't claimed yet.
   }
 }
