@@ -62,25 +62,31 @@ fn unroll(cylinder: Cylinder, points: [Point]) -> List<List<Placed>> {
   rings
 }
 
-// Each cut is at the widest gap near where it's due. Noise runs along the rays, so one that split a
-// line of the scan would put the line's near points in one patch and its far ones in the next.
 fn cut_into_patches(cylinder: Cylinder, ring: [Placed], width: F64) -> List<Patch> {
-  var patches = List<Patch>(), start = 0
-  while start < ring.size {
-    first = ring.partition_point(placed => placed.along <= ring[start].along + 0.5 * width)
-    last = ring.partition_point(placed => placed.along <= ring[start].along + 1.5 * width)
+  cut_at_gaps(ring.map(placed => placed.along), width)
+    .map(((start, end)) => Patch.of(cylinder, ring[start..end]))
+}
+
+// Cuts sorted places into runs of about this width, and returns where each starts and ends. Each
+// cut is at the widest gap near where it's due. Noise runs along the rays, so one that split a line
+// of the scan would put the line's near points in one run and its far ones in the next.
+pub fn cut_at_gaps(places: [F64], width: F64) -> List<(Int, Int)> {
+  var runs = List<(Int, Int)>(), start = 0
+  while start < places.size {
+    first = places.partition_point(place => place <= places[start] + 0.5 * width)
+    last = places.partition_point(place => place <= places[start] + 1.5 * width)
     var end = last
-    if last < ring.size {
+    if last < places.size {
       for i in first..last {
-        if ring[i].along - ring[i - 1].along > ring[end].along - ring[end - 1].along { end = i }
+        if places[i] - places[i - 1] > places[end] - places[end - 1] { end = i }
       }
     }
 
-    patches.push(Patch.of(cylinder, ring[start..end]))
+    runs.push((start, end))
     start = end
   }
 
-  patches
+  runs
 }
 
 // A short length of a ring. On any circle, `out` is a linear function of `place`.
@@ -160,7 +166,7 @@ fn round_part(take patches: List<Patch>, noise: F64) -> Arc? {
 }
 
 // However many points a patch has, bare concrete is uneven by about this much.
-const unevenness = 0.0003
+pub const unevenness = 0.0003
 
 // Returns the circle's radius, as in an Arc, and how many standard deviations each patch stands out
 // from the circle of the others. A patch at the end of an arc pulls its own fit almost onto itself.
@@ -185,6 +191,6 @@ fn fit_circle(patches: [Patch], noise: F64) -> (F64, List<F64>) {
 }
 
 // Returns the multiples of a, b and c that add up to the target, by Cramer's rule.
-fn solve(a: Point, b: Point, c: Point, target: Point) -> Point {
+pub fn solve(a: Point, b: Point, c: Point, target: Point) -> Point {
   vec3(target.dot(b.cross(c)), target.dot(c.cross(a)), target.dot(a.cross(b))) / a.dot(b.cross(c))
 }

@@ -2,8 +2,10 @@
 // since those run on into a flush wall, and miss a narrow face.
 
 import random
+import vectors { vec3 }
 import ./coverage { Sheet, Spot, coverage }
 import ./outlines { Outline, Side, next, previous }
+import ./reliefs { Relief, Sample, place_of }
 import ./scan { Scan, is_facing }
 import ./shapes { Plane, Point }
 import ./spread { Spread }
@@ -22,13 +24,15 @@ pub fn Face.counts(self) -> Bool { @state is not :unseen }
 
 // Where a face is looked for: between its neighbors' planes, as far as those are known. So a column
 // that's out of place is followed, and a wall that carries on from its face is left out.
-pub data Window { zone: Zone, start: Plane, end: Plane }
+pub data Window { zone: Zone, start: Plane, end: Plane, is_start_found: Bool, is_end_found: Bool }
 
 pub fn Window.of(outline: Outline, side: Side) -> Window {
   Window {
     zone: outline.design[side],
     start: outline.plane(previous(side)),
     end: outline.plane(next(side)),
+    is_start_found: outline.found[previous(side)] is not none,
+    is_end_found: outline.found[next(side)] is not none,
   }
 }
 
@@ -44,16 +48,17 @@ pub fn within_reach(scan: Scan, zone: Zone) -> List<Point> {
   // The search may take a face that's narrow or bent for a cylinder, but not for one that's thinner
   // than the face is wide.
   min_radius = min(zone.length / 2.0, min_flat_radius)
+  reach = zone.reach + scan.search.max_distance  // Otherwise it would cut into a face's noise.
   pieces = scan.select(
     shape => is_facing(shape, zone.forward.perpendicular())
       or (shape is :cylinder(cylinder) and cylinder.radius >= min_radius),
-    point => zone.relative(point).y.abs() < zone.reach,
+    point => zone.relative(point).y.abs() < reach,
   )
 
   tubes = Tubes.among(scan.clutter.map(point => zone.relative(point)), scan.search.max_distance)
   pieces.flat_map(piece => piece.points) + scan.clutter.filter(point => {
     at = zone.relative(point)
-    at.y.abs() < zone.reach and not tubes.has(at)
+    at.y.abs() < reach and not tubes.has(at)
   })
 }
 
@@ -69,7 +74,7 @@ pub fn Window.face(self, scan: Scan, criteria: Criteria, near: [Point]) -> Face 
   on_plane = points.filter(point => rough.distance(point) <= scan.search.max_distance)
   if not @is_seen(scan, criteria, points) { return Face { state: :unseen, points: on_plane } }
 
-  plane = @flat_plane(scan, points) else return Face { state: :irregular, points }
+  plane = @flat_plane(scan, criteria, rough, points) else return Face { state: :irregular, points }
   is_seen = @is_seen(scan, criteria, on_plane)
   Face { state: if is_seen { :flat(plane) } else { :unseen }, points: on_plane }
 }
@@ -96,6 +101,7 @@ const samples_per_trial = 400
 const behind_weight = 2.0
 
 // Tries planes through three samples at random, and refits the best to the samples that are on it.
+// Returns none if its middle is out of reach.
 fn Window.rough_plane(self, scan: Scan, points: [Point]) -> Plane? {
   var samples = @thin(points), rng = random.new(scan.search.seed)
   if samples.is_empty() { return none }
@@ -111,7 +117,8 @@ fn Window.rough_plane(self, scan: Scan, points: [Point]) -> Plane? {
     if height < -2.0 { -behind_weight } else { max(1.0 - height * height, 0.0) }
   }))
 
-  @plane_through(samples.filter(sample => best.distance(sample) <= band))
+  plane = try @plane_through(samples.filter(sample => best.distance(sample) <= band))
+  if @zone.relative(plane.center).y.abs() < @zone.reach { plane } else { none }
 }
 
 // Returns the plane of least squares with its normal outward, if it faces roughly as designed.
@@ -126,9 +133,61 @@ fn Window.plane_through(self, points: [Point]) -> Plane? {
 
 const max_chamfer = 0.025
 
-// Returns none if the points aren't one flat face, apart from its chamfers.
-fn Window.flat_plane(self, scan: Scan, points: [Point]) -> Plane? {
-  inner = points.filter(point => @inset(point) > max_chamfer + scan.search.max_distance / 2.0)
-  plane = try @plane_through(@thin(inner))
-  if scan.is_close_fit(:plane(plane), inner) { plane } else { none }
+// With more of a face covered than this, what's bare has to count by itself.
+const max_covered_share = 0.1
+
+// Returns the plane of what's bare, or none if the points aren't one flat face with boards on it.
+fn Window.flat_plane(
+  self,
+  scan: Scan,
+  criteria: Criteria,
+  rough: Plane,
+  points: [Point],
+) -> Plane? {
+  max_distance = scan.search.max_distance
+  inner = @drawn_in(points.filter(point => rough.height_of(point) <= max_distance))
+  samples = points.map(point => Sample {
+    at: @relative(rough, point),
+    inset: inner.inset(point) - max_chamfer - max_distance / 2.0,
+  })
+
+  var relief = try Relief.of(samples, @zone.height, max_distance)
+  fit = try relief.fit_bare()
+  bare = points.filter(point => relief.is_bare_at(@relative(rough, point)))
+  if relief.has_recess() or relief.has_band() { return none }
+  if relief.covered_share() > max_covered_share and not @is_seen(scan, criteria, bare) {
+    return none
+  }
+
+  // The fit says how far the face is out from the rough plane, at each place on it.
+  slope = rough.normal + @start.normal * fit.y - vec3(0.0, 0.0, fit.z)
+  out = fit.dot(place_of(@relative(rough, rough.center)))
+  plane = Plane {
+    center: rough.center + slope * (out / slope.length_squared()),
+    normal: try slope.normalize(),
+  }
+
+  if not bare.is_empty() and scan.is_close_fit(:plane(plane), bare) { plane } else { none }
+}
+
+// Returns how far a point is along the face, out from a plane, and up.
+fn Window.relative(self, plane: Plane, point: Point) -> Point {
+  vec3(-@start.height_of(point), plane.height_of(point), point.z - @zone.corner.z)
+}
+
+// Where a neighbor wasn't found, the column may be narrower than designed, and then its chamfer is
+// at the last of these points.
+fn Window.drawn_in(self, points: [Point]) -> Window {
+  Window {
+    ..self,
+    start: if @is_start_found { @start } else { moved_to_last(@start, points) },
+    end: if @is_end_found { @end } else { moved_to_last(@end, points) },
+  }
+}
+
+// The last one in 200 may be dust.
+fn moved_to_last(plane: Plane, points: [Point]) -> Plane {
+  heights = points.map(point => plane.height_of(point)).sorted()
+  last = heights.get(heights.size - 1 - heights.size / 200) else return plane
+  Plane { ..plane, center: plane.center + plane.normal * last }
 }

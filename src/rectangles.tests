@@ -124,3 +124,23 @@ test "nothing else is measured in its place" {
     + List.filled_by(5, i => northeast - north * (0.1 * F64(i)))
   expect verdict_on(props.flat_map(foot => shaft(foot, up * 3.0, 0.024))) is :unmeasured(_)
 }
+
+test "a column that's narrower than designed has its far chamfer ignored too" {
+  end = northwest + east * 0.06
+  points = prism([end + vec3(-0.025, -0.025, 0.0), end, northeast, southeast], up * 3.0)
+  expect verdict_on(points) is :passed(_)
+}
+
+test "a face that's mostly covered is irregular, and a board beside the rest is left out" {
+  rise = vec3(0.0, 0.009, 3.0)
+  [narrow, wide] = [0.2, 0.45].map(width => {
+    edge = northwest + east * width
+    board = prism([northwest + north * 0.005, edge + north * 0.005], rise)
+    verdict_on(board + prism([edge, northeast, southeast], rise))
+  }) else panic("there are two")
+
+  expect narrow is :failed(measured)
+    and error_of(measured.lean, vec2(0.0, 0.003)) < 0.0005
+    and measured.offset.amount < 0.002
+  expect wide == :unmeasured(:irregular)
+}

@@ -70,6 +70,18 @@ static void test_something_else_is_not_passed(unsigned seed) {
   check("it's round", square, {scanner::tube({}, up * height, 0.225)});
 }
 
+static void test_a_board_or_a_slipped_top_does_not_get_it_passed(unsigned seed) {
+  Built leaning{0.45, 0.45, 0, {}, east * 0.003};
+  Solids board = box({0.225, -0.15, 0}, north * 0.3, east * 0.006, leaning.rise(1.5));
+  plumb_Finding finding = finding_on(square, leaning.solids() + board, one_side, seed);
+  report("a board is on a leaning one", seed, finding,
+         is_unmeasured(finding) || (is_failed(finding) && has_figures(finding, square, leaning)));
+
+  Built top{0.45, 0.45, 0, east * 0.02};
+  finding = finding_on(square, square.block(0, 2.7) + top.block(2.7, height), one_side, seed);
+  report("its top has slipped", seed, finding, is_unmeasured(finding, plumb_Reason_irregular));
+}
+
 static void test_a_flush_wall_is_not_measured_in_its_place(unsigned seed) {
   plumb_Member wall = plumb::wall({{0.225, 0.1}, {5, 0.1}, 0.25, 0, height});
   for (Built built : {square, Built{0.45, 0.45, 0, {}, north * 0.004}}) {
@@ -89,6 +101,7 @@ int main(int argc, char **argv) {
     test_it_has_to_be_seen_in_two_directions(seed);
     test_a_twist_or_a_wrong_size_counts_against_it(seed);
     test_something_else_is_not_passed(seed);
+    test_a_board_or_a_slipped_top_does_not_get_it_passed(seed);
     test_a_flush_wall_is_not_measured_in_its_place(seed);
   }
 
