@@ -131,7 +131,7 @@ fn Window.plane_through(self, points: [Point]) -> Plane? {
   Plane { ..plane, normal: plane.normal * F64(1.0).copysign(plane.normal.xy().dot(outward)) }
 }
 
-const max_chamfer = 0.025
+pub const max_chamfer = 0.025
 
 // With more of a face covered than this, what's bare has to count by itself.
 const max_covered_share = 0.1

@@ -7,6 +7,7 @@ import ./faces { Face, Window, within_reach }
 import ./outlines { Outline, Side, next, sides }
 import ./scan { Scan, min_alignment_cosine }
 import ./shapes { PlanPoint, Point, Shape, is_coordinate }
+import ./solidity { is_solid }
 import ./strips { Zone }
 import ./tubes { max_tube_width }
 import ./verdicts { Criteria, Finding, judge, not_found }
@@ -45,7 +46,7 @@ pub fn Rectangle.check(self, scan: Scan, criteria: Criteria) -> Finding {
     found: arrays.map(sides, side => if faces[side].state is :flat(plane) { plane } else { none }),
   }
 
-  is_regular = faces.all(face => face.state is not :irregular)
+  is_regular = faces.all(face => face.state is not :irregular) and is_solid(nearby, outline)
   finding = judge(seen, if is_regular { outline.measure() } else { none }, criteria)
   if finding.verdict is :unmeasured(:too_little_girth | :too_little_height) { return finding }
   if not sides.any(side => faces[side].counts() and faces[next(side)].counts()) {

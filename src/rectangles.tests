@@ -144,3 +144,21 @@ test "a face that's mostly covered is irregular, and a board beside the rest is 
     and measured.offset.amount < 0.002
   expect wide == :unmeasured(:irregular)
 }
+
+test "a face that's seen inside the column makes it irregular, though it's out of reach" {
+  inside = prism([northwest + east * 0.15, southwest + east * 0.15], up * 3.0)
+  expect verdict_on(prism([northwest + east * 0.15, northeast, southeast], up * 3.0) + inside)
+    == :unmeasured(:irregular)
+}
+
+test "a sheet that stands clear isn't a face, but a face that's built too far out is" {
+  (start, end) = (northwest + north * 0.07, northeast + north * 0.07)
+  sheet = prism([start, end], up * 3.0) + prism([northeast, southeast], up * 3.0)
+  expect verdict_on(sheet) == :unmeasured(:irregular)
+  expect verdict_on(prism([start, end, southeast], up * 3.0)) is :failed(_)
+}
+
+test "a corner that's hidden changes nothing" {
+  faces = [[northwest, northeast - east * 0.1], [northeast - north * 0.1, southeast]]
+  expect verdict_on(faces.flat_map(ends => prism(ends, up * 3.0))) is :passed(_)
+}

@@ -99,6 +99,49 @@ static void test_a_top_that_has_slipped_is_not_passed(unsigned seed) {
   report("its top has slipped", seed, finding, !is_passed(finding));
 }
 
+// The wall is true. It's flush with a side of the column as designed, or nearly, or anywhere across
+// it, and may carry on from the far face.
+static void test_a_wall_is_not_measured_in_its_place(unsigned seed) {
+  Draw draw(seed);
+  Dice &dice = draw.dice;
+  Built design = draw.design;
+  int face = dice.random() % 4;
+  double side = design.across(face + 1), thickness = std::min(side, dice.between(0.15, 0.3));
+  double setback = dice.toss() ? 0 : dice.toss() ? dice.between(-0.01, 0.04) : dice.between(0, side - thickness);
+  double way = dice.toss() ? 1 : -1;
+
+  Solids solids = draw.built.solids();
+  for (int end = 0, ends = 1 + dice.toss(); end < ends; end++, face += 2, way = -way) {
+    // It reaches the column all the way up.
+    Point outward = design.outward(face), along = design.outward(face + 1) * way;
+    double start = 0;
+    for (Point corner : {draw.built.corner(face), draw.built.corner(face + 3)}) {
+      for (double level : {0.0, height}) {
+        start = std::min(start, scanner::dot(corner + draw.built.rise(level), outward) - design.across(face) / 2);
+      }
+    }
+
+    solids = solids + box(design.at(face, way * (side / 2 - setback), start), outward * 1.2, along * -thickness, up * height);
+  }
+
+  plumb_Finding finding = draw.scan(solids, seed);
+  report("it's built into a wall", seed, finding, is_unmeasured(finding) || draw.is_right(finding));
+}
+
+// From a slant, the back of a sheet shows through the gap, where the face that's behind it doesn't.
+static void test_a_sheet_beside_an_unseen_face_is_not_measured(unsigned seed) {
+  Draw draw(seed);
+  Dice &dice = draw.dice;
+  Built built = draw.built;
+  draw.stations = {built.corner(3) + at_degrees(built.angle + dice.between(3, 35)) * dice.between(1, 5)};
+  double overhang = dice.toss() ? 0 : dice.between(0, 0.5), half = built.width / 2 + overhang;
+  Solids sheet = box(built.at(3, -half, dice.between(0.03, 0.1)), built.outward(0) * (2 * half), built.outward(3) * 0.018,
+                     built.rise(dice.between(2, height)));
+
+  plumb_Finding finding = draw.scan(built.solids() + sheet, seed);
+  report("a sheet is beside it", seed, finding, is_unmeasured(finding) || draw.is_right(finding));
+}
+
 int main(int argc, char **argv) {
   EXPECT(argc == 3);
   for (int first = std::atoi(argv[1]), seed = first; seed < first + std::atoi(argv[2]); seed++) {
@@ -106,6 +149,8 @@ int main(int argc, char **argv) {
     test_boards_do_not_change_the_figures(seed);
     test_props_do_not_change_the_figures(seed);
     test_a_top_that_has_slipped_is_not_passed(seed);
+    test_a_wall_is_not_measured_in_its_place(seed);
+    test_a_sheet_beside_an_unseen_face_is_not_measured(seed);
   }
 
   EXPECT(wrong_count == 0);

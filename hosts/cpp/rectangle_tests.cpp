@@ -93,6 +93,18 @@ static void test_a_flush_wall_is_not_measured_in_its_place(unsigned seed) {
   }
 }
 
+// In each, two neighboring faces are just where they're designed.
+static void test_it_is_not_passed_if_the_scan_shows_its_inside(unsigned seed) {
+  auto check = [&](const std::string &name, const Solids &solids, const std::vector<Point> &stations) {
+    plumb_Finding finding = finding_on(square, solids, stations, seed);
+    report(name, seed, finding, is_unmeasured(finding, plumb_Reason_irregular));
+  };
+
+  Solids wall = box({-0.225, -0.025, 0}, east * 2, north * 0.25, up * height);
+  check("there's only the end of a wall", wall, {{-2, 3, 0}, {-2, -3, 0}});
+  check("it's far too narrow", Built{0.3, 0.45, 0, east * 0.075}.solids(), both_sides);
+}
+
 int main(int argc, char **argv) {
   EXPECT(argc == 2);
   for (int seed = 0; seed < std::atoi(argv[1]); seed++) {
@@ -103,6 +115,7 @@ int main(int argc, char **argv) {
     test_something_else_is_not_passed(seed);
     test_a_board_or_a_slipped_top_does_not_get_it_passed(seed);
     test_a_flush_wall_is_not_measured_in_its_place(seed);
+    test_it_is_not_passed_if_the_scan_shows_its_inside(seed);
   }
 
   EXPECT(wrong_count == 0);
