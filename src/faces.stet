@@ -43,20 +43,24 @@ pub fn Window.spot(self, point: Point) -> Spot {
   Spot { along: min(-@start.height_of(point), @zone.length), up: point.z - @zone.corner.z }
 }
 
-// Returns what's within reach of a face's designed plane, apart from tubes and other round things.
+// Returns what's within reach of a face's designed plane, apart from tubes and pipes.
 pub fn within_reach(scan: Scan, zone: Zone) -> List<Point> {
-  // The search may take a face that's narrow or bent for a cylinder, but not for one that's thinner
-  // than the face is wide.
-  min_radius = min(zone.length / 2.0, min_flat_radius)
   reach = zone.reach + scan.search.max_distance  // Otherwise it would cut into a face's noise.
-  pieces = scan.select(
-    shape => is_facing(shape, zone.forward.perpendicular())
-      or (shape is :cylinder(cylinder) and cylinder.radius >= min_radius),
+  planes = scan.select(
+    shape => is_facing(shape, zone.forward.perpendicular()),
     point => zone.relative(point).y.abs() < reach,
   )
 
-  tubes = Tubes.among(scan.clutter.map(point => zone.relative(point)), scan.search.max_distance)
-  pieces.flat_map(piece => piece.points) + scan.clutter.filter(point => {
+  // The search may take a narrow or bent face for a cylinder. A pipe's axis is outside the column.
+  cylinders = scan.select(
+    shape => shape is :cylinder(cylinder)
+      and (cylinder.radius >= min_flat_radius or zone.relative(cylinder.center).y < 0.0),
+    _ => true,
+  )
+
+  loose = cylinders.flat_map(piece => piece.points) + scan.clutter
+  tubes = Tubes.among(loose.map(point => zone.relative(point)), scan.search.max_distance)
+  planes.flat_map(piece => piece.points) + loose.filter(point => {
     at = zone.relative(point)
     at.y.abs() < reach and not tubes.has(at)
   })
@@ -93,6 +97,8 @@ fn Window.thin(self, points: [Point]) -> List<Point> {
   thin(points, sheet, point => @spot(point))
 }
 
+pub const max_chamfer = 0.025
+
 // If a third of the samples are on the face, all of these miss it about once in 2,000 times.
 const trials = 200
 const samples_per_trial = 400
@@ -103,7 +109,8 @@ const behind_weight = 2.0
 // Tries planes through three samples at random, and refits the best to the samples that are on it.
 // Returns none if its middle is out of reach.
 fn Window.rough_plane(self, scan: Scan, points: [Point]) -> Plane? {
-  var samples = @thin(points), rng = random.new(scan.search.seed)
+  var samples = @thin(points.filter(point => @inset(point) > max_chamfer))
+  var rng = random.new(scan.search.seed)
   if samples.is_empty() { return none }
 
   rng.shuffle(edit samples)
@@ -130,8 +137,6 @@ fn Window.plane_through(self, points: [Point]) -> Plane? {
   if not is_facing(:plane(plane), outward) { return none }
   Plane { ..plane, normal: plane.normal * F64(1.0).copysign(plane.normal.xy().dot(outward)) }
 }
-
-pub const max_chamfer = 0.025
 
 // With more of a face covered than this, what's bare has to count by itself.
 const max_covered_share = 0.1

@@ -162,3 +162,15 @@ test "a corner that's hidden changes nothing" {
   faces = [[northwest, northeast - east * 0.1], [northeast - north * 0.1, southeast]]
   expect verdict_on(faces.flat_map(ends => prism(ends, up * 3.0))) is :passed(_)
 }
+
+test "a narrow column is measured, whatever the search takes it for" {
+  corners = four_faces.map(corner => corner * vec3(0.16 / 0.6, 0.4, 1.0))
+  scan = scanned(prism(corners[..each(3, 5)], vec3(0.012, 0.0, 3.0)), each(0..4))
+  verdict = Rectangle { ..column, width: 0.16, depth: 0.16 }.check(scan, Criteria {}).verdict
+  expect verdict is :failed(measured) and error_of(measured.lean, vec2(0.004, 0.0)) < 0.0005
+}
+
+test "a pipe beside a face that wasn't seen isn't that face" {
+  pipe = shaft(vec3(-0.385, 0.0, 0.0), up * 3.0, 0.08)
+  expect verdict_on(prism(two_faces, up * 3.0) + pipe) is :passed(_)
+}

@@ -82,7 +82,23 @@ pub fn Relief.of(samples: [Sample], height: F64, max_distance: F64) -> Relief? {
   }
 
   relief.noise = squares / F64(max(freedom, 1))
+  relief.mark_sides()
   relief
+}
+
+// The side of a thick board or of a prop runs down to the face, in the next cell.
+fn Relief.mark_sides(edit self) {
+  for edit row in @cells {
+    for column in 1..column_count {
+      if row[column].is_covered() { row[column - 1].set_aside() }
+      if row[column - 1].is_covered() { row[column].set_aside() }
+    }
+  }
+}
+
+// Half of a board that's about `max_distance` thick is within that, and it's left to be a step.
+fn Cell.set_aside(edit self) {
+  if 2 * @before <= @on { @kind = :beside }
 }
 
 fn Relief.row_of(self, at: Point) -> Int {
