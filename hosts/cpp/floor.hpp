@@ -13,17 +13,23 @@ struct Floor {
 
   static constexpr double height = 3.2, bay = 6, tube_radius = 0.024;
 
+  enum Columns { round, rectangular };
+
   // It has this many bays each way, with a scanner station in each, a column at each corner, and
   // walls along two sides. About a third of its members are out of tolerance. The first column is
   // wrapped in a curing blanket up to 2 m.
-  Floor(int bays, unsigned seed) : random(seed) {
+  Floor(int bays, unsigned seed, Columns columns = round) : random(seed) {
     double size = bays * bay;
     for (double level : {0.0, height}) {
       solids.push_back(scanner::panel({-2, -2, level}, {size + 4, 0, 0}, {0, size + 4, 0}));
     }
 
     for (int i = 0; i <= bays; i++) {
-      for (int j = 0; j <= bays; j++) add_column(i * bay, j * bay, 0.2 + 0.1 * ((i + j) % 3));
+      for (int j = 0; j <= bays; j++) {
+        double radius = 0.2 + 0.1 * ((i + j) % 3);
+        if (columns == round) add_column(i * bay, j * bay, radius);
+        if (columns == rectangular) add_rectangle(i * bay, j * bay, 2 * radius, 0.35, 10.0 * i * j);
+      }
     }
 
     solids.push_back(scanner::tube({0, 0, 0}, {0, 0, 2}, 0.27));
@@ -44,6 +50,20 @@ struct Floor {
     design.push_back(plumb::column({{x, y}, radius, 0, height}));
     truths.push_back(truth);
     solids.push_back(scanner::tube(plumb::Point{x, y, 0} + truth.offset, rise(truth), radius));
+  }
+
+  void add_rectangle(double x, double y, double width, double depth, double degrees) {
+    Truth truth{{within(0.0026), within(0.0026), 0}, {within(0.02), within(0.02), 0}};
+    design.push_back(plumb::rectangle({{x, y}, width, depth, degrees, 0, height}));
+    truths.push_back(truth);
+
+    double cos = std::cos(degrees * M_PI / 180), sin = std::sin(degrees * M_PI / 180);
+    plumb::Point a = plumb::Point{cos, sin, 0} * width, b = plumb::Point{-sin, cos, 0} * depth;
+    plumb::Point corner = plumb::Point{x, y, 0} + truth.offset - (a + b) * 0.5;
+    for (plumb::Point side : {a, b, a * -1, b * -1}) {
+      solids.push_back(scanner::panel(corner, side, rise(truth)));
+      corner = corner + side;
+    }
   }
 
   void add_wall(plumb::Point start, plumb::Point forward) {

@@ -1,5 +1,5 @@
 // Tests the built library on simulated scans. Its arguments are the floor's bays each way, the
-// scanner's rays to a turn, and the number of floors to try.
+// scanner's rays to a turn, and the number of floors to try. One more has rectangular columns.
 #include <chrono>
 #include <cstdio>
 #include <cstdlib>
@@ -48,8 +48,8 @@ static void expect_no_scaffold_surface(const Floor &floor, const std::vector<Poi
   for (int64_t vote : votes) EXPECT(vote <= 0);
 }
 
-static void test_a_floor_is_measured(int bays, int rays_per_turn, unsigned seed) {
-  Floor floor(bays, seed);
+static void test_a_floor_is_measured(int bays, int rays_per_turn, unsigned seed, Floor::Columns columns) {
+  Floor floor(bays, seed, columns);
   std::vector<Point> points = scanner::scan(floor.solids, floor.stations, rays_per_turn, seed);
   std::vector<int32_t> labels(points.size(), 12345678);
   plumb_Settings settings = plumb_default_settings();
@@ -124,8 +124,10 @@ static void test_bad_input_is_refused() {
 int main(int argc, char **argv) {
   EXPECT(argc == 4);
   for (int seed = 1; seed <= std::atoi(argv[3]); seed++) {
-    test_a_floor_is_measured(std::atoi(argv[1]), std::atoi(argv[2]), seed);
+    test_a_floor_is_measured(std::atoi(argv[1]), std::atoi(argv[2]), seed, Floor::round);
   }
+
+  test_a_floor_is_measured(std::atoi(argv[1]), std::atoi(argv[2]), 1, Floor::rectangular);
 
   test_bad_input_is_refused();
   test_the_seed_fixes_the_labels_on_any_threads();
