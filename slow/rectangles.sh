@@ -3,4 +3,4 @@
 # Run test/hosts.sh first, in the project's folder, to build the tests.
 set -e
 
-dist/rectangle_draws 0 400
+dist/rectangle_draws 0 300

@@ -43,13 +43,12 @@ pub fn Window.spot(self, point: Point) -> Spot {
   Spot { along: min(-@start.height_of(point), @zone.length), up: point.z - @zone.corner.z }
 }
 
-// Returns what's within reach of a face's designed plane, apart from tubes and pipes.
-pub fn within_reach(scan: Scan, zone: Zone) -> List<Point> {
-  reach = zone.reach + scan.search.max_distance  // Otherwise it would cut into a face's noise.
-  planes = scan.select(
-    shape => is_facing(shape, zone.forward.perpendicular()),
-    point => zone.relative(point).y.abs() < reach,
-  )
+// What's within reach of a face's designed plane. Tubes, pipes and walls that run into it are no
+// sight of the face. But a fit needs them all, since they take the face's noisiest points.
+pub data Near { all: List<Point>, sights: List<Point> }
+
+pub fn Near.of(scan: Scan, zone: Zone) -> Near {
+  planes = scan.select(shape => is_facing(shape, zone.forward.perpendicular()), _ => true)
 
   // The search may take a narrow or bent face for a cylinder. A pipe's axis is outside the column.
   cylinders = scan.select(
@@ -60,25 +59,30 @@ pub fn within_reach(scan: Scan, zone: Zone) -> List<Point> {
 
   loose = cylinders.flat_map(piece => piece.points) + scan.clutter
   tubes = Tubes.among(loose.map(point => zone.relative(point)), scan.search.max_distance)
-  planes.flat_map(piece => piece.points) + loose.filter(point => {
-    at = zone.relative(point)
-    at.y.abs() < reach and not tubes.has(at)
-  })
+  sights = planes.flat_map(piece => piece.points)
+    + loose.filter(point => not tubes.has(zone.relative(point)))
+
+  reach = zone.reach + scan.search.max_distance  // Otherwise it would cut into a face's noise.
+  Near {
+    all: scan.points().filter(point => zone.relative(point).y.abs() < reach),
+    sights: sights.filter(point => zone.relative(point).y.abs() < reach),
+  }
 }
 
-// Returns about where the face is, if it counts. `near` is what's within reach of it.
-pub fn Window.locate(self, scan: Scan, criteria: Criteria, near: [Point]) -> Plane? {
-  points = near.filter(point => @inset(point) >= 0.0)
+// Returns about where the face is, if it counts.
+pub fn Window.locate(self, scan: Scan, criteria: Criteria, near: Near) -> Plane? {
+  points = near.sights.filter(point => @inset(point) >= 0.0)
   if @is_seen(scan, criteria, points) { @rough_plane(scan, points) } else { none }
 }
 
-pub fn Window.face(self, scan: Scan, criteria: Criteria, near: [Point]) -> Face {
-  points = near.filter(point => @inset(point) >= 0.0)
+pub fn Window.face(self, scan: Scan, criteria: Criteria, near: Near) -> Face {
+  points = near.sights.filter(point => @inset(point) >= 0.0)
   rough = @rough_plane(scan, points) else return Face { state: :unseen, points: [] }
   on_plane = points.filter(point => rough.distance(point) <= scan.search.max_distance)
   if not @is_seen(scan, criteria, points) { return Face { state: :unseen, points: on_plane } }
 
-  plane = @flat_plane(scan, criteria, rough, points) else return Face { state: :irregular, points }
+  all = near.all.filter(point => @inset(point) >= 0.0)
+  plane = @flat_plane(scan, criteria, rough, all) else return Face { state: :irregular, points }
   is_seen = @is_seen(scan, criteria, on_plane)
   Face { state: if is_seen { :flat(plane) } else { :unseen }, points: on_plane }
 }

@@ -3,7 +3,7 @@
 import arrays
 import vectors { vec2 }
 import ./coverage { Coverage, Sheet, Spot, coverage }
-import ./faces { Face, Window, within_reach }
+import ./faces { Face, Near, Window }
 import ./outlines { Outline, Side, next, sides }
 import ./scan { Scan, min_alignment_cosine }
 import ./shapes { PlanPoint, Point, Shape, is_coordinate }
@@ -27,7 +27,7 @@ pub fn Rectangle.is_valid(self) -> Bool {
 pub fn Rectangle.check(self, scan: Scan, criteria: Criteria) -> Finding {
   design = arrays.map(sides, side => @zone(criteria, side))
   nearby = @surroundings(scan, criteria)
-  near = design.map(zone => within_reach(nearby, zone))
+  near = design.map(zone => Near.of(nearby, zone))
 
   // Each face ends at its neighbors, so they're all found roughly before any is measured.
   rough = Outline {

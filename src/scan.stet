@@ -80,6 +80,8 @@ pub fn Scan.select(
   parts
 }
 
+pub fn Scan.points(self) -> List<Point> { @pieces.flat_map(piece => piece.points) + @clutter }
+
 // Returns what `select` does, with the clutter that's inside the same bounds.
 pub fn Scan.part(self, is_wanted: fn(Shape) -> Bool, is_inside: fn(Point) -> Bool) -> Scan {
   Scan {

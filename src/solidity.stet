@@ -16,7 +16,7 @@ pub fn is_solid(scan: Scan, outline: Outline) -> Bool {
     return false
   }
 
-  points = scan.pieces.flat_map(piece => piece.points) + scan.clutter
+  points = scan.points()
   not sides.any(side => stands_clear(outline, side, points, scan.search.max_distance))
 }
 
@@ -32,8 +32,9 @@ fn is_inside(scan: Scan, outline: Outline, point: Point) -> Bool {
 const row_count = 16
 
 // A sheet that stands beside a column can be seen where the face behind it isn't. Then no neighbor
-// runs up to it, as is also so if a corner is hidden. But a neighbor runs on past the designed size
-// from it, too. One that leans on the column is only clear for a part of its height.
+// runs up to it, as is also so if a corner is hidden. But a whole neighbor is then seen, which ends
+// further from the sheet than the designed size. One that leans on the column is only clear for a
+// part of its height.
 fn stands_clear(outline: Outline, side: Side, points: [Point], max_distance: F64) -> Bool {
   plane = outline.found[side] else return false
   (zone, size) = (outline.design[side], outline.design[next(side)].length)
@@ -52,7 +53,9 @@ fn stands_clear(outline: Outline, side: Side, points: [Point], max_distance: F64
     for row, depths in rows {
       (first, last, spacing) = span(depths.sorted()) else continue
       if first <= margin + 1.5 * spacing { has_gap[row] = false }
-      if last > size + margin { runs_on[row] = true }
+
+      is_whole = (last - first - size).abs() <= max_chamfer + 2.0 * spacing
+      if is_whole and size + margin < last < size + 1.5 * zone.reach { runs_on[row] = true }
     }
   }
 
@@ -63,9 +66,14 @@ fn stands_clear(outline: Outline, side: Side, points: [Point], max_distance: F64
 // Lines of the scan that are closer together than this run into each other.
 const line_width = 0.01
 
+// Fewer than this are dust.
+const min_line_points = 3
+
 // Returns the places of the first and last lines of the scan, and how far apart they usually are.
 fn span(places: [F64]) -> (F64, F64, F64)? {
-  lines = cut_at_gaps(places, line_width).map(((start, end)) => places[(start + end) / 2])
+  lines = cut_at_gaps(places, line_width)
+    .filter(((start, end)) => end - start >= min_line_points)
+    .map(((start, end)) => places[(start + end) / 2])
   gaps = List.filled_by(max(lines.size - 1, 0), i => lines[i + 1] - lines[i]).sorted()
   (try lines.first(), try lines.last(), try gaps.get(gaps.size / 2))
 }

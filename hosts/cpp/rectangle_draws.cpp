@@ -2,22 +2,36 @@
 // arguments are the first seed, and the number of each kind to draw.
 #include "rectangles.hpp"
 
+enum Kind { usual, as_designed, wrong_size, narrow };
+
 // A column, and scanners that each see two of its faces well.
 struct Draw {
   Dice dice;
   Built design{}, built{};
   std::vector<Point> stations;
 
-  explicit Draw(unsigned seed) : dice{std::mt19937(seed)} {
-    design = {dice.between(0.2, dice.toss() ? 0.6 : 1.2), dice.between(0.2, 0.6), dice.between(-360, 360)};
+  explicit Draw(unsigned seed, Kind kind = usual) : dice{std::mt19937(seed)} {
+    double least = kind == narrow ? 0.15 : 0.2, most = kind == narrow ? 0.2 : 0.6;
+    design = {dice.between(least, dice.toss() ? most : 1.2), dice.between(least, most), dice.between(-360, 360)};
     built = design;
+    if (kind == wrong_size) {
+      built.width += dice.between(-0.06, 0.06);
+      built.depth += dice.between(-0.06, 0.06);
+    }
+
     built.lean = at_degrees(dice.between(0, 360)) * dice.between(0, 0.005);
     built.foot = at_degrees(dice.between(0, 360)) * dice.between(0, dice.toss() ? 0.015 : 0.05);
     built.angle += dice.toss() ? 0 : dice.between(-2, 2);
     built.chamfer = dice.toss() ? 0 : dice.toss() ? 0.025 : dice.between(0.01, 0.025);
+    if (kind == as_designed) built = {design.width, design.depth, design.angle, {}, {}, built.chamfer};
 
+    // A wrong size only shows from both sides.
     add_station(0);
-    if (dice.toss() && dice.toss()) add_station(dice.random() % 4);
+    if (kind == wrong_size) {
+      add_station(2);
+    } else if (dice.toss() && dice.toss()) {
+      add_station(dice.random() % 4);
+    }
   }
 
   // It faces the corner between this face and the next.
@@ -45,8 +59,8 @@ struct Draw {
   }
 };
 
-static void test_a_bare_column_is_measured(unsigned seed) {
-  Draw draw(seed);
+static void test_a_bare_column_is_measured(unsigned seed, Kind kind) {
+  Draw draw(seed, kind);
   plumb_Finding finding = draw.scan(draw.built.solids(), seed);
   report("it's bare", seed, finding, draw.is_right(finding));
 }
@@ -64,8 +78,8 @@ static void test_boards_do_not_change_the_figures(unsigned seed) {
   report("it has boards", seed, finding, is_unmeasured(finding) || draw.is_right(finding));
 }
 
-static void test_props_do_not_change_the_figures(unsigned seed) {
-  Draw draw(seed);
+static void test_props_do_not_change_the_figures(unsigned seed, Kind kind) {
+  Draw draw(seed, kind);
   Dice &dice = draw.dice;
   Solids solids = draw.built.solids();
   for (int count = 1 + dice.random() % 5; count > 0; count--) {
@@ -101,8 +115,7 @@ static void test_a_top_that_has_slipped_is_not_passed(unsigned seed) {
 
 // The wall is true. It's flush with a side of the column as designed, or nearly, or anywhere across
 // it, and may carry on from the far face.
-static void test_a_wall_is_not_measured_in_its_place(unsigned seed) {
-  Draw draw(seed);
+static Solids in_a_wall(Draw &draw) {
   Dice &dice = draw.dice;
   Built design = draw.design;
   int face = dice.random() % 4;
@@ -124,8 +137,21 @@ static void test_a_wall_is_not_measured_in_its_place(unsigned seed) {
     solids = solids + box(design.at(face, way * (side / 2 - setback), start), outward * 1.2, along * -thickness, up * height);
   }
 
-  plumb_Finding finding = draw.scan(solids, seed);
+  return solids;
+}
+
+static void test_a_wall_is_not_measured_in_its_place(unsigned seed) {
+  Draw draw(seed);
+  plumb_Finding finding = draw.scan(in_a_wall(draw), seed);
   report("it's built into a wall", seed, finding, is_unmeasured(finding) || draw.is_right(finding));
+}
+
+// The wall may hide too much of it.
+static void test_a_wall_does_not_make_a_true_column_irregular(unsigned seed) {
+  Draw draw(seed, as_designed);
+  plumb_Finding finding = draw.scan(in_a_wall(draw), seed);
+  report("a true one is built into a wall", seed, finding,
+         is_unmeasured(finding) ? !is_unmeasured(finding, plumb_Reason_irregular) : draw.is_right(finding));
 }
 
 // From a slant, the back of a sheet shows through the gap, where the face that's behind it doesn't.
@@ -144,12 +170,20 @@ static void test_a_sheet_beside_an_unseen_face_is_not_measured(unsigned seed) {
 
 int main(int argc, char **argv) {
   EXPECT(argc == 3);
+
+  // Each of these was once wrong.
+  test_a_bare_column_is_measured(6062, wrong_size);
+  test_props_do_not_change_the_figures(2104, narrow);
+  for (unsigned seed : {9288, 9841, 9852}) test_a_wall_does_not_make_a_true_column_irregular(seed);
+
   for (int first = std::atoi(argv[1]), seed = first; seed < first + std::atoi(argv[2]); seed++) {
-    test_a_bare_column_is_measured(seed);
+    test_a_bare_column_is_measured(seed, usual);
+    test_a_bare_column_is_measured(seed, wrong_size);
     test_boards_do_not_change_the_figures(seed);
-    test_props_do_not_change_the_figures(seed);
+    test_props_do_not_change_the_figures(seed, usual);
     test_a_top_that_has_slipped_is_not_passed(seed);
     test_a_wall_is_not_measured_in_its_place(seed);
+    test_a_wall_does_not_make_a_true_column_irregular(seed);
     test_a_sheet_beside_an_unseen_face_is_not_measured(seed);
   }
 
