@@ -118,6 +118,15 @@ export fn check_floor(
     }
   }
 
+  // A rectangular column is passed only if it was measured in both directions and all four edges
+  // are within tolerance, and then it is. No other member has a twist or a size.
+  claim if succeeds {
+    scan = Scan.new(points, labels, result.surfaces, settings.search)
+    every i, member in design {
+      member.is_judged_right(scan, settings.criteria, result.findings[i])
+    }
+  }
+
   // Whatever the criteria, nothing is signed off without a scan of it.
   claim if succeeds {
     every finding in result.findings {
@@ -171,6 +180,7 @@ fn Member.is_valid(self, search: Search) -> Bool {
 fn Member.check(self, scan: Scan, criteria: Criteria) -> Finding {
   claim if criteria.is_valid() { result.follows(criteria) }
   claim @was_seen(scan, criteria, result)
+  claim if criteria.is_valid() { @is_judged_right(scan, criteria, result) }
   claim if criteria.is_valid() and self is :wall(wall) {
     (result.verdict is :passed(_)) == wall.deserves_pass(scan, criteria)
   }

@@ -28,6 +28,7 @@ const radius_tolerance = 0.1
 pub fn Column.check(self, scan: Scan, criteria: Criteria) -> Finding {
   claim if criteria.is_valid() { result.follows(criteria) }
   claim @was_seen(scan, criteria, result.seen)
+  claim result.is_plain()
 
   // No two things of this size fit in one place, so every piece that matches is part of the column.
   // Fitting only those that agree would pass a column whose top has slipped.

@@ -1,12 +1,15 @@
 // Finds one face of a rectangular column. It goes by the points and not by the search's planes,
 // since those run on into a flush wall, and miss a narrow face.
 
+part terms/faces
+
 import random
 import vectors { vec3 }
-import ./coverage { Sheet, Spot, coverage }
+import ./coverage { Coverage, Sheet, Spot, coverage }
 import ./outlines { Outline, Side, next, previous }
 import ./reliefs { Relief, Sample, place_of }
-import ./scan { Scan, is_facing }
+import ./scan { Scan, is_among, is_facing }
+import ./search { Search }
 import ./shapes { Plane, Point }
 import ./spread { Spread }
 import ./strips { Zone, min_flat_radius }
@@ -48,19 +51,21 @@ pub fn Window.spot(self, point: Point) -> Spot {
 pub data Near { all: List<Point>, sights: List<Point> }
 
 pub fn Near.of(scan: Scan, zone: Zone) -> Near {
-  planes = scan.select(shape => is_facing(shape, zone.forward.perpendicular()), _ => true)
+  claim every point in result.sights { is_within_reach(scan, zone, point) }
+
+  on_planes = scan.points_on(shape => is_facing(shape, zone.forward.perpendicular()))
 
   // The search may take a narrow or bent face for a cylinder. A pipe's axis is outside the column.
-  cylinders = scan.select(
+  on_cylinders = scan.points_on(
     shape => shape is :cylinder(cylinder)
-      and (cylinder.radius >= min_flat_radius or zone.relative(cylinder.center).y < 0.0),
-    _ => true,
+      and (cylinder.radius >= min_flat_radius or zone.relative(cylinder.center).y < 0.0)
   )
 
-  loose = cylinders.flat_map(piece => piece.points) + scan.clutter
+  loose = on_cylinders + scan.clutter
   tubes = Tubes.among(loose.map(point => zone.relative(point)), scan.search.max_distance)
-  sights = planes.flat_map(piece => piece.points)
-    + loose.filter(point => not tubes.has(zone.relative(point)))
+  sights = on_planes + loose.filter(point => not tubes.has(zone.relative(point)))
+  prove every point in loose { scan.has(point) }
+  prove every point in sights { scan.has(point) }
 
   reach = zone.reach + scan.search.max_distance  // Otherwise it would cut into a face's noise.
   Near {
@@ -76,6 +81,9 @@ pub fn Window.locate(self, scan: Scan, criteria: Criteria, near: Near) -> Plane?
 }
 
 pub fn Window.face(self, scan: Scan, criteria: Criteria, near: Near) -> Face {
+  claim every point in result.points { is_among(point, near.sights) }
+  claim if result.state is not :unseen { @is_shown_enough(scan.search, criteria, result.points) }
+
   points = near.sights.filter(point => @inset(point) >= 0.0)
   rough = @rough_plane(scan, points) else return Face { state: :unseen, points: [] }
   on_plane = points.filter(point => rough.distance(point) <= scan.search.max_distance)
@@ -90,6 +98,8 @@ pub fn Window.face(self, scan: Scan, criteria: Criteria, near: Near) -> Face {
 // A gap that's seen is at most a twelfth of a sheet. This one is twice the face's width, so that a
 // narrow face still counts at a slant, and yet two lines of the scan don't make a third of it.
 fn Window.is_seen(self, scan: Scan, criteria: Criteria, points: [Point]) -> Bool {
+  claim if result { @is_shown_enough(scan.search, criteria, points) }
+
   sheet = Sheet { girth: 2.0 * @zone.length, height: @zone.height, is_ring: false }
   min_girth = criteria.min_girth_seen / 2.0
   seen = coverage(points.map(point => @spot(point)), sheet, scan.max_gap(), min_girth)

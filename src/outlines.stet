@@ -1,8 +1,10 @@
 // Works out how a rectangular column stands, from the planes of the faces that were found.
 
+part terms/outlines
+
 import ./shapes { PlanPoint, Plane, Point }
 import ./strips { Zone }
-import ./verdicts { Deviation, Measurement }
+import ./verdicts { Criteria, Deviation, Measurement }
 
 // The faces are numbered clockwise. Faces 0 and 2 are a width apart, and 1 and 3 a depth.
 pub type Side = Int where 0 <= it < 4
@@ -18,6 +20,8 @@ pub data Outline { design: [Zone; 4], found: [Plane?; 4] = [none; 4] }
 
 // A face that wasn't found is parallel to its opposite, or as designed if that wasn't either.
 pub fn Outline.plane(self, side: Side) -> Plane {
+  claim identical(result, @stated_plane(side))
+
   if @found[side] is some(plane) { return plane }
   if @found[opposite(side)] is some(other) {
     size = @design[next(side)].length
@@ -31,6 +35,8 @@ fn Outline.outward(self, side: Side) -> PlanPoint { @design[side].forward.perpen
 
 // Returns the lean of the edge that leans most, and the offset of the one that's furthest out.
 pub fn Outline.measure(self) -> Measurement {
+  claim every criteria: Criteria { result.is_within(criteria) == @has_edges_within(criteria) }
+
   (a, b, c, d) = (@edge(0), @edge(1), @edge(2), @edge(3))
   Measurement {
     lean: worse(worse(a.lean, b.lean), worse(c.lean, d.lean)),
@@ -45,6 +51,9 @@ fn worse(a: Deviation, b: Deviation) -> Deviation {
 
 // Measures the upright edge that a face starts at.
 fn Outline.edge(self, side: Side) -> Measurement {
+  claim identical(result.lean.amount, @lean_at(side))
+  claim identical(result.offset.amount, @offset_at(side))
+
   (a, b) = (@plane(previous(side)), @plane(side))
   Measurement {
     lean: Deviation.of(crossing(a, -a.normal.z, b, -b.normal.z)),
@@ -76,6 +85,8 @@ pub fn Outline.twist(self) -> F64 {
 
 // Returns the distance between the middles of a face's foot and its opposite's, if both were found.
 pub fn Outline.size(self, side: Side) -> F64? {
+  claim (result is not none) == (@found[side] is not none and @found[(side + 2) % 4] is not none)
+
   across = (try @found[side]).normal.xy() - (try @found[opposite(side)]).normal.xy()
   (@middle(side) - @middle(opposite(side))).dot(across.normalize_or_zero())
 }

@@ -1,11 +1,13 @@
 // Measures a rectangular column against its design, from two or more of its faces.
 
+part terms/rectangles
+
 import arrays
 import vectors { vec2 }
 import ./coverage { Coverage, Sheet, Spot, coverage }
-import ./faces { Face, Near, Window }
+import ./faces { Face, Near, Window, is_near_plane }
 import ./outlines { Outline, Side, next, sides }
-import ./scan { Scan, min_alignment_cosine }
+import ./scan { Scan, is_among, min_alignment_cosine }
 import ./shapes { PlanPoint, Point, Shape, is_coordinate }
 import ./solidity { is_solid }
 import ./strips { Zone }
@@ -25,6 +27,37 @@ pub fn Rectangle.is_valid(self) -> Bool {
 }
 
 pub fn Rectangle.check(self, scan: Scan, criteria: Criteria) -> Finding {
+  claim if criteria.is_valid() { result.follows(criteria) }
+  claim @was_seen(scan, criteria, result.seen)
+  claim if criteria.is_valid() { @is_judged_right(scan, criteria, result) }
+
+  survey = @survey(scan, criteria)
+  seen = @seen(scan, criteria, survey)
+  if seen.girth == 0.0 { return not_found }
+
+  outline = survey.outline
+  is_regular = survey.is_solid and survey.faces.all(face => face.state is not :irregular)
+  finding = judge(seen, if is_regular { outline.measure() } else { none }, criteria)
+  if finding.verdict is :unmeasured(:too_little_girth | :too_little_height) { return finding }
+  if not sides.any(side => survey.faces[side].counts() and survey.faces[next(side)].counts()) {
+    return Finding { verdict: :unmeasured(:one_direction), seen }
+  }
+
+  if not is_regular { return finding }
+  Finding {
+    ..finding,
+    twist: outline.twist(),
+    built_width: outline.size(0),
+    built_depth: outline.size(1),
+  }
+}
+
+// The faces were looked for between the planes of `rough`, and `outline` has the flat ones' planes.
+data Survey { rough: Outline, faces: List<Face>, outline: Outline, is_solid: Bool }
+
+fn Rectangle.survey(self, scan: Scan, criteria: Criteria) -> Survey {
+  claim @is_surveyed(scan, criteria, result)
+
   design = arrays.map(sides, side => @zone(criteria, side))
   nearby = @surroundings(scan, criteria)
   near = design.map(zone => Near.of(nearby, zone))
@@ -38,28 +71,12 @@ pub fn Rectangle.check(self, scan: Scan, criteria: Criteria) -> Finding {
   }
 
   faces = sides.map(side => Window.of(rough, side).face(nearby, criteria, near[side]))
-  seen = @seen(scan, criteria, rough, faces)
-  if seen.girth == 0.0 { return not_found }
-
   outline = Outline {
     design,
     found: arrays.map(sides, side => if faces[side].state is :flat(plane) { plane } else { none }),
   }
 
-  is_regular = faces.all(face => face.state is not :irregular) and is_solid(nearby, outline)
-  finding = judge(seen, if is_regular { outline.measure() } else { none }, criteria)
-  if finding.verdict is :unmeasured(:too_little_girth | :too_little_height) { return finding }
-  if not sides.any(side => faces[side].counts() and faces[next(side)].counts()) {
-    return Finding { verdict: :unmeasured(:one_direction), seen }
-  }
-
-  if not is_regular { return finding }
-  Finding {
-    ..finding,
-    twist: outline.twist(),
-    built_width: outline.size(0),
-    built_depth: outline.size(1),
-  }
+  Survey { rough, faces, outline, is_solid: is_solid(nearby, outline) }
 }
 
 // Returns the direction of its width.
@@ -67,6 +84,8 @@ fn Rectangle.axis(self) -> PlanPoint { vec2(@angle.to_radians().cos(), @angle.to
 
 // Returns where a face is designed, and how far from there it's looked for.
 fn Rectangle.zone(self, criteria: Criteria, side: Side) -> Zone {
+  claim identical(result, @stated_zone(criteria, side))
+
   (x, y) = (@axis(), @axis().perpendicular())
   (outward, across, length) = match side {
     0 => (x, @width, @depth)
@@ -88,6 +107,11 @@ fn Rectangle.zone(self, criteria: Criteria, side: Side) -> Zone {
 // Returns the part of the scan that's around it, without the floor and the ceiling. It reaches a
 // tube's width beyond where a face could be, since a sliver of a tube wouldn't look round.
 fn Rectangle.surroundings(self, scan: Scan, criteria: Criteria) -> Scan {
+  claim identical(result.search, scan.search)
+  claim every point: Point {
+    if result.has(point) { scan.has(point) and @spans(scan, point) }
+  }
+
   axis = @axis()
   half = vec2(
     @width / 2.0 + reach_for(@width, criteria) + max_tube_width,
@@ -113,22 +137,22 @@ fn is_level(shape: Shape) -> Bool {
 }
 
 // Unrolls the four faces into one ring.
-fn Rectangle.seen(
-  self,
-  scan: Scan,
-  criteria: Criteria,
-  outline: Outline,
-  faces: [Face],
-) -> Coverage {
-  starts = [0.0, @depth, @depth + @width, 2.0 * @depth + @width]
-  spots = sides.flat_map(side => {
-    window = Window.of(outline, side)
-    faces[side].points.map(point => {
-      spot = window.spot(point)
-      Spot { ..spot, along: starts[side] + spot.along }
-    })
-  })
+fn Rectangle.seen(self, scan: Scan, criteria: Criteria, survey: Survey) -> Coverage {
+  claim @is_shown(scan, criteria, survey, result)
+
+  spots = survey.spots(0, 0.0)
+    + survey.spots(1, @depth)
+    + survey.spots(2, @depth + @width)
+    + survey.spots(3, 2.0 * @depth + @width)
 
   sheet = Sheet { girth: 2.0 * (@width + @depth), height: @top - @bottom, is_ring: true }
   coverage(spots, sheet, scan.max_gap(), criteria.min_girth_seen)
+}
+
+fn Survey.spots(self, side: Side, start: F64) -> List<Spot> {
+  window = Window.of(@rough, side)
+  @faces[side].points.map(point => {
+    spot = window.spot(point)
+    Spot { ..spot, along: start + spot.along }
+  })
 }

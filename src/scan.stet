@@ -80,10 +80,31 @@ pub fn Scan.select(
   parts
 }
 
-pub fn Scan.points(self) -> List<Point> { @pieces.flat_map(piece => piece.points) + @clutter }
+// Whether a point is one of its own, with any label or none.
+pub spec fn Scan.has(self, point: Point) -> Bool {
+  is_among(point, @clutter) or any piece in @pieces { is_among(point, piece.points) }
+}
+
+pub fn Scan.points(self) -> List<Point> { @points_on(_ => true) + @clutter }
+
+pub fn Scan.points_on(self, is_wanted: fn(Shape) -> Bool) -> List<Point> {
+  claim every point in result { @has(point) }
+
+  var points = List<Point>()
+  for piece in @pieces {
+    if is_wanted(piece.shape) { points.extend(piece.points) }
+  }
+
+  points
+}
 
 // Returns what `select` does, with the clutter that's inside the same bounds.
 pub fn Scan.part(self, is_wanted: fn(Shape) -> Bool, is_inside: fn(Point) -> Bool) -> Scan {
+  claim identical(result.search, @search)
+  claim every point: Point {
+    if result.has(point) { @has(point) and is_inside(point) }
+  }
+
   Scan {
     pieces: @select(is_wanted, is_inside),
     clutter: @clutter.filter(point => is_inside(point)),

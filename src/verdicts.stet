@@ -91,6 +91,14 @@ pub spec fn Finding.follows(self, criteria: Criteria) -> Bool {
   }
 }
 
+// Whether it has nothing that's only for a rectangular column.
+pub spec fn Finding.is_plain(self) -> Bool {
+  @twist is none
+    and @built_width is none
+    and @built_depth is none
+    and @verdict is not :unmeasured(:one_direction)
+}
+
 pub spec fn Measurement.is_within(self, criteria: Criteria) -> Bool {
   @lean.amount <= criteria.max_lean and @offset.amount <= criteria.max_offset
 }

@@ -36,6 +36,7 @@ pub fn Wall.check(self, scan: Scan, criteria: Criteria) -> Finding {
   }
 
   claim @was_seen(scan, criteria, result)
+  claim result.is_plain()
 
   // It takes the face that stands worse, or if neither was measured, the one that was seen better.
   half = @thickness / 2.0
@@ -138,6 +139,7 @@ fn Wall.judge_parts(
   // No wall is passed while a part of it is out, and a wall with no such part keeps its finding.
   claim if whole.follows(criteria) and result.verdict is :passed(_) { is_sound }
   claim if is_sound { identical(result, whole) }
+  claim if whole.is_plain() { result.is_plain() }
 
   claim identical(result.seen, whole.seen)
     or @was_seen_at(scan, criteria, result.seen, @thickness / 2.0)
@@ -220,6 +222,7 @@ data Face {
 fn Wall.check_face(self, scan: Scan, criteria: Criteria, near: F64, designed: F64) -> Face {
   claim if criteria.is_valid() { result.finding.follows(criteria) }
   claim @was_seen_at(scan, criteria, result.finding.seen, near)
+  claim result.finding.is_plain()
 
   pieces = @pieces_near(scan, criteria, near)
   if pieces.is_empty() { return Face { finding: not_found } }

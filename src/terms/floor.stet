@@ -108,6 +108,14 @@ spec fn Member.was_seen(self, scan: Scan, criteria: Criteria, finding: Finding) 
   match self {
     :column(column) => column.was_seen(scan, criteria, finding.seen)
     :wall(wall) => wall.was_seen(scan, criteria, finding)
-    :rectangle(_) => true  // This isn't claimed yet.
+    :rectangle(rectangle) => rectangle.was_seen(scan, criteria, finding.seen)
+  }
+}
+
+// Only a rectangular column has a twist or a size, or can be seen in only one direction.
+spec fn Member.is_judged_right(self, scan: Scan, criteria: Criteria, finding: Finding) -> Bool {
+  match self {
+    :rectangle(rectangle) => rectangle.is_judged_right(scan, criteria, finding)
+    :column(_) | :wall(_) => finding.is_plain()
   }
 }
