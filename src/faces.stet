@@ -87,21 +87,30 @@ pub fn Window.face(self, scan: Scan, criteria: Criteria, near: Near) -> Face {
   points = near.sights.filter(point => @inset(point) >= 0.0)
   rough = @rough_plane(scan, points) else return Face { state: :unseen, points: [] }
   on_plane = points.filter(point => rough.distance(point) <= scan.search.max_distance)
-  if not @is_seen(scan, criteria, points) { return Face { state: :unseen, points: on_plane } }
+  unseen = Face { state: :unseen, points: on_plane }
+  if not @is_seen(scan, criteria, points) { return unseen }
 
   all = near.all.filter(point => @inset(point) >= 0.0)
-  plane = @flat_plane(scan, criteria, rough, all) else return Face { state: :irregular, points }
-  is_seen = @is_seen(scan, criteria, on_plane)
-  Face { state: if is_seen { :flat(plane) } else { :unseen }, points: on_plane }
+  var relief = @relief(scan, rough, all) else return unseen
+  if not relief.has_enough_lines() { return unseen }
+
+  plane = @flat_plane(scan, criteria, rough, edit relief, all)
+    else return Face { state: :irregular, points }
+  if @is_seen(scan, criteria, on_plane) {
+    Face { state: :flat(plane), points: on_plane }
+  } else {
+    unseen
+  }
 }
 
-// A gap that's seen is at most a twelfth of a sheet. This one is twice the face's width, so that a
-// narrow face still counts at a slant, and yet two lines of the scan don't make a third of it.
+// A gap that's seen is at most a twelfth of a sheet. This one is three times the face's width, so
+// that a narrow face still counts at a slant, and yet two lines of the scan don't make a third of
+// it.
 fn Window.is_seen(self, scan: Scan, criteria: Criteria, points: [Point]) -> Bool {
   claim if result { @is_shown_enough(scan.search, criteria, points) }
 
-  sheet = Sheet { girth: 2.0 * @zone.length, height: @zone.height, is_ring: false }
-  min_girth = criteria.min_girth_seen / 2.0
+  sheet = Sheet { girth: 3.0 * @zone.length, height: @zone.height, is_ring: false }
+  min_girth = criteria.min_girth_seen / 3.0
   seen = coverage(points.map(point => @spot(point)), sheet, scan.max_gap(), min_girth)
   seen.girth >= min_girth and seen.height >= criteria.min_height_seen
 }
@@ -152,6 +161,18 @@ fn Window.plane_through(self, points: [Point]) -> Plane? {
   Plane { ..plane, normal: plane.normal * F64(1.0).copysign(plane.normal.xy().dot(outward)) }
 }
 
+// Returns what's between the chamfers.
+fn Window.relief(self, scan: Scan, rough: Plane, points: [Point]) -> Relief? {
+  max_distance = scan.search.max_distance
+  inner = @drawn_in(points.filter(point => rough.height_of(point) <= max_distance))
+  samples = points.map(point => Sample {
+    at: @relative(rough, point),
+    inset: inner.inset(point) - max_chamfer - max_distance / 2.0,
+  })
+
+  Relief.of(samples, @zone.height, max_distance)
+}
+
 // With more of a face covered than this, what's bare has to count by itself.
 const max_covered_share = 0.1
 
@@ -161,19 +182,12 @@ fn Window.flat_plane(
   scan: Scan,
   criteria: Criteria,
   rough: Plane,
+  edit relief: Relief,
   points: [Point],
 ) -> Plane? {
-  max_distance = scan.search.max_distance
-  inner = @drawn_in(points.filter(point => rough.height_of(point) <= max_distance))
-  samples = points.map(point => Sample {
-    at: @relative(rough, point),
-    inset: inner.inset(point) - max_chamfer - max_distance / 2.0,
-  })
-
-  var relief = try Relief.of(samples, @zone.height, max_distance)
   fit = try relief.fit_bare()
   bare = points.filter(point => relief.is_bare_at(@relative(rough, point)))
-  if relief.has_recess() or relief.has_band() { return none }
+  if relief.has_recess() or relief.has_band() or not relief.has_enough_bare_lines() { return none }
   if relief.covered_share() > max_covered_share and not @is_seen(scan, criteria, bare) {
     return none
   }

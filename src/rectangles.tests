@@ -174,3 +174,15 @@ test "a pipe beside a face that wasn't seen isn't that face" {
   pipe = shaft(vec3(-0.385, 0.0, 0.0), up * 3.0, 0.08)
   expect verdict_on(prism(two_faces, up * 3.0) + pipe) is :passed(_)
 }
+
+test "a face counts if the scan's lines are close enough, and three are between its chamfers" {
+  lines = List.filled_by(each(2, 4), i => northeast - north * (0.07 + 0.09 * F64(i)))
+  edge = prism([northeast, northeast - north * 0.001], up * 3.0)
+  sparse = lines.flat_map(foot => List.filled_by(300, i => foot + up * (0.01 * F64(i))))
+  verdict = verdict_on(prism([northwest, northeast], up * 3.0) + edge + sparse)
+  expect if lines.size == 4 {
+    verdict is :passed(_)
+  } else {
+    verdict == :unmeasured(:one_direction)
+  }
+}

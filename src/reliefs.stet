@@ -216,6 +216,21 @@ pub fn Relief.is_bare_at(self, at: Point) -> Bool {
   at.y.abs() <= @max_distance and @cells[@row_of(at)][@column_of(at)].kind is :bare
 }
 
+// Any two lines of the scan lie in a plane, even if one of them is on a board.
+const min_lines = 3
+
+pub fn Relief.has_enough_lines(self) -> Bool { @usual_count(cell => cell.count() > 0) >= min_lines }
+
+pub fn Relief.has_enough_bare_lines(self) -> Bool {
+  @usual_count(cell => cell.is_bare()) >= min_lines
+}
+
+// Returns how many such cells the median row has, of the rows that have any.
+fn Relief.usual_count(self, is_counted: fn(Cell) -> Bool) -> Int {
+  counts = @cells.map(row => row.count(is_counted)).filter(count => count > 0).sorted()
+  counts.get(counts.size / 2) else 0
+}
+
 fn Relief.share(self, part_of: fn(Cell) -> F64) -> F64 {
   @cells.sum(row => row.sum(part_of)) / F64(@cells.sum(row => row.count(cell => cell.count() > 0)))
 }

@@ -43,4 +43,14 @@ test "a slight bow, a kicker and a tie hole leave it flat" {
   }))
 }
 
+test "three lines of the scan can't say which of them is on a board" {
+  outs = each([0.004, 0.0, 0.0], [0.0, 0.004, 0.0], [0.0, 0.0, 0.004])
+  points = List.filled_by(900, i => vec3(0.05 * F64(i % 3), outs[i % 3], 0.01 * F64(i / 3)))
+  var relief =
+    Relief.of(points.map(at => Sample { at, inset: 1.0 }), 3.0, 0.01) else panic("it has points")
+  expect relief.has_enough_lines()
+  _ = relief.fit_bare()
+  expect not relief.has_enough_bare_lines()
+}
+
 expect Relief.of([Sample { at: origin, inset: -0.01 }], 3.0, 0.01) is none

@@ -13,8 +13,8 @@ pub spec fn is_near_plane(zone: Zone, search: Search, point: Point) -> Bool {
     < zone.reach + search.max_distance
 }
 
-// Whether these points show enough of the face's own width and height. A gap is seen up to a sixth
-// of its width, which is a twelfth of this sheet.
+// Whether these points show enough of the face's own width and height. A gap is seen up to a
+// quarter of its width, which is a twelfth of this sheet.
 pub spec fn Window.is_shown_enough(
   self,
   search: Search,
@@ -23,12 +23,12 @@ pub spec fn Window.is_shown_enough(
 ) -> Bool {
   opaque
 
-  sheet = Sheet { girth: 2.0 * @zone.length, height: @zone.height, is_ring: false }
+  sheet = Sheet { girth: 3.0 * @zone.length, height: @zone.height, is_ring: false }
   spots = points.map(point => @stated_spot(point))
   any seen: Coverage {
-    seen.girth >= criteria.min_girth_seen / 2.0
+    seen.girth >= criteria.min_girth_seen / 3.0
       and seen.height >= criteria.min_height_seen
-      and seen.is_shown_by(spots, sheet, search.resolution * 4.0, criteria.min_girth_seen / 2.0)
+      and seen.is_shown_by(spots, sheet, search.resolution * 4.0, criteria.min_girth_seen / 3.0)
   }
 }
 
