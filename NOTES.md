@@ -1,7 +1,10 @@
 # Notes
 
 ## Open questions about the spec
-None.
+- **Is a rectangular column passed if a face is seen inside it, out of reach?** The ticket takes a face
+  that doesn't count to be where it should be. But then the end of a wall, or a column that's 150 mm
+  too narrow, would pass against rule 10. So it's irregular. A face that's that far outside the design
+  can't be told from a sheet or a wall, and counts as unseen.
 
 ## Rules that must always hold
 1. A point belongs to at most one surface, and lies on the surface that its label names.
@@ -28,17 +31,17 @@ None.
   a member's height, or a local bulge, isn't reported.
 - Each part of a member counts in its fit by its area, and not by its number of points. So a top
   that has slipped reads as a lean, or makes the member irregular.
-- Where a column's girth clearly varies, as with a taper or a thin wrapping, each of 32 rings is given
+- Where a round column's girth clearly varies, as with a taper or a thin wrapping, each of 32 rings is given
   its own radius, and the figures are those of their common axis. If that would change the verdict,
   the column is irregular. A scan from the opposite side too settles it.
-- Whatever stands out from a column's ring by about 1 mm more than noise explains is left out as a
+- Whatever stands out from a round column's ring by about 1 mm more than noise explains is left out as a
   board, even if it's a prop or a wall. It keeps its label, and still counts in the reported coverage.
   If leaving it out moves the figures by no more than 0.2 mm/m and 0.8 mm, it's kept in them.
 - A member is unmeasured, as irregular, if its points' root mean square distance from its fit is
   over half of `max_distance`.
 - A gap counts as seen if it's no wider than four times the resolution, and no more than a twelfth
   of the height or girth. Coverage is of the designed size, so a member that's built short has less.
-- A column is made of every cylinder that's within 10% of its radius and 30 degrees of upright, and
+- A round column is made of every cylinder that's within 10% of its radius and 30 degrees of upright, and
   whose axis is inside its designed outline. Its size isn't otherwise checked. One like that which is
   further out, and still overlaps the rest on the plan, makes the column irregular.
 - A wall that's further out than a face is looked for is unmeasured, as not found.
@@ -90,9 +93,19 @@ None.
   It has a width or a depth only if both of those faces count. None of the three has a tolerance.
 - Boards, props and a wall that it's built into are never measured in a rectangular column's place,
   and a top that has slipped counts against it. Where the points can't settle it, it's irregular.
+- A rectangular column's face runs between its neighbors as they were found, so its coverage follows a
+  column that's out of place. It goes by the points there, with any label or none, apart from tubes,
+  pipes and planes that face another way. Points within `max_distance` of either end are left out.
+- For a face to count, a gap is seen up to a quarter of its width, and at least three lines of the scan
+  have to be over 30 mm from its edges. Only what's between those margins is fitted.
+- A part of such a face that stands out by 1.5 mm or more is left out as a board. If it's within
+  `max_distance`, it still counts in the reported coverage. If over a tenth of the face is covered,
+  the rest has to count by itself, or the column is irregular.
+- So it is if over a hundredth of a face that counts is recessed, or if two thirds of what was seen of
+  one is covered at 3 of its 32 levels.
 - A surface is one connected piece, so a member that's cut up by shadows has several. Anything under
   80 cells of the thinned scan, or under about four cells wide, is clutter.
 - A scan that has any point that's NaN, infinite or over 1e9 m out is refused, so drop a scanner's
-  empty returns first. So is a design with a column whose radius is outside the search's range.
+  empty returns first. So is a design with a round column whose radius is outside the search's range.
   A column whose radius is at either end of that range may not be found.
 - The labels depend on the order of the points, and never on the design or the criteria.

@@ -26,8 +26,15 @@ The demo is one propped bay, scanned from one position:
     W1          99%    89%  FAILED   1.85 mm/m N    26.5 mm N
     W2          95%    95%  passed   0.68 mm/m E     3.0 mm W
 
-`height` and `girth` say how much was seen. The girth is a column's circumference or a wall's
-length, and only the levels with enough of it count toward the height.
+`height` and `girth` say how much was seen. The girth is a column's circumference or perimeter, or a
+wall's length, and only the levels with enough of it count toward the height.
+
+A design file has a line for each member. The angle is the direction of the width, in degrees
+counterclockwise from east.
+
+    column NAME X Y RADIUS BOTTOM TOP
+    rectangle NAME X Y WIDTH DEPTH ANGLE BOTTOM TOP
+    wall NAME X1 Y1 X2 Y2 THICKNESS BOTTOM TOP
 
 ## What counts against a wall
 
@@ -70,11 +77,10 @@ in front of the only face that was seen there is taken for a second face, and co
 If the wall was only scanned from that side, it has to be 2 m long. An upright sheet that stands where
 a face should be, and hides nearly all of it, can pass.
 
-Members are taken to be designed upright, walls straight and columns round. A square column can be
-given as two walls, and then each direction is held to the tolerances by itself. **A member's size
-and a wall's ends aren't checked,** so a wall that's 1 m along its line can pass.
+Members are taken to be designed upright, and walls straight. **The size of a wall or a round column,
+and a wall's ends, aren't checked,** so a wall that's 1 m along its line can pass.
 
-## What counts against a column
+## What counts against a round column
 
 A column is judged by its axis. It's irregular if its parts don't make one straight cylinder, as when
 its top has slipped a long way. A taper or a thin wrapping looks like a lean from one side, so it's
@@ -90,6 +96,40 @@ verdict is the same either way. Take the board away, and scan it again. There ar
 
 A column that's several millimeters out of round can look boarded, and so be irregular.
 
+## What counts against a rectangular column
+
+Give it as a rectangle. As two walls, each direction is judged by itself, and one that's out can pass.
+
+A face *counts* if enough of its own width and height was seen, by your minimums. Unless two
+neighboring faces count, the column is unmeasured, as `one_direction`, so scan it from off a corner. A
+face that doesn't count is taken to be parallel to its opposite, the designed size away. So **a wrong
+size only shows if both of those faces count.**
+
+The lean and the offset are each the worst of the four edges where the faces' planes meet, so a twist
+or a wrong size counts against it, and chamfers of up to 25 mm don't. A passed or failed finding also
+has a `twist`, in degrees counterclockwise, and a `built_width` or a `built_depth` if both of its faces
+count. The site program prints them at the end of the line:
+
+    R1          99%   100%  FAILED   0.02 mm/m E    33.1 mm S, twist 4.00 degrees, width 900.0 mm, depth 300.0 mm
+
+Boards and props are left out of the figures, and so is a wall that it's built into. It's irregular if
+a face that counts has a recess, is mostly covered, or has a band across it, which can't be told from a
+top that has slipped. So it is if the scan shows a surface inside it, or a sheet where a face should
+be that its neighbors stop short of. The limits are:
+
+- **200 mm** is the narrowest side that's reliably found. At 150 to 200 mm, 6 of 400 were unmeasured. A
+  face whose flat part is under about 120 mm wide may be taken for a prop.
+- **A sheet that covers a whole face is measured as that face,** and can get the column passed. So are
+  boards that cover it between them, a wall that runs across it, and a sheet that's all that shows of
+  it. About 40 mm of the face has to show beside the sheet, or above it, and more in a thin scan.
+- **3 mm thick** is the thinnest board that's reliably left out, at 2 mm of noise. A face that's bowed
+  or uneven by a few millimeters can look boarded, and so be irregular.
+- **0.1 m from the designed face** is how far a face is looked for, as for a wall, with the column's
+  size across that face as the thickness. A face or a top that's further out counts as unseen, so the
+  column can pass on the rest.
+- **A band of under about a tenth of the height** that stands out is ignored, as a kicker is, even if
+  it's a top that has slipped.
+
 ## Call it
 
 ```cpp
@@ -103,6 +143,7 @@ int main() {
 
   std::vector<plumb_Member> design = {
       plumb::column({.center = {6, 0}, .radius = 0.3, .bottom = 0, .top = 3.2}),
+      plumb::rectangle({.center = {12, 0}, .width = 0.6, .depth = 0.3, .angle = 30, .bottom = 0, .top = 3.2}),
       plumb::wall({.start = {0, -1.5}, .end = {6, -1.5}, .thickness = 0.25, .bottom = 0, .top = 3.2}),
   };
 
@@ -136,14 +177,14 @@ your project's specification.
 | `criteria.max_lean` | 0.0025 | The most lean that passes, which is 1 in 400 |
 | `criteria.max_offset` | 0.025 | How far the foot may be from the design |
 | `criteria.min_height_seen` | 0.6 | With less of its height seen, a member is unmeasured |
-| `criteria.min_girth_seen` | 1/3 | The same, for its circumference or length |
+| `criteria.min_girth_seen` | 1/3 | The same, for its circumference, perimeter or length |
 | `search.seed` | 0 | The same scan, settings and seed give the same labels |
 | `search.resolution` | 0.025 | The scan is thinned to this for the search. Raise it if points are over twice as far apart |
 | `search.max_distance` | 0.01 | How far a point may be from its surface. Allow three times the scanner's noise |
 | `search.min_radius`, `max_radius` | 0.06, 2 | The cylinders to look for |
 
 It uses every core, and may be called from several threads. On four cores, 47 million points of a
-floor that's 36 m square took about 20 seconds, in a process of 4 GB.
+floor that's 36 m square took 20 to 30 seconds, in a process of 4 GB, with either kind of column.
 
 ## What's proved
 
@@ -168,7 +209,9 @@ For every call of `check_floor` that returns, whatever the scan:
   on a surface that matches its design by the limits in NOTES.md, or for a failed wall, on a face
   that's a thickness out. Finding the axis that a column is unrolled around, and the middle of a
   wall's plane, is only tested. So is that the girth is the median level's, and that neither figure
-  is too low.
+  is too low. A rectangular column's own points are any of yours that are within reach of a face's
+  designed plane, give or take `max_distance`. Finding where each face starts and ends, and leaving
+  out props and walls, are only tested.
 - **Walls.** A wall passes exactly when all of these hold:
   - A face passes as a whole, and neither face fails or is found to be stepped or bent.
   - Every stretch that's found on either face is regular and within tolerance.
@@ -179,6 +222,13 @@ For every call of `check_floor` that returns, whatever the scan:
   Measuring a face, finding its steps, bends, stretches and second faces, and working out how much of
   each 2 m was seen are only tested. A finding has an `unseen_at` exactly when a part wasn't seen.
   That it's the right place is only tested.
+- **Rectangular columns.** One is measured exactly when enough of it was seen, two neighboring faces
+  count, and it isn't found to be irregular. It then passes exactly when all four edges of the faces'
+  planes are within both tolerances. A face counts only if its own points show enough of it. The reason
+  is `one_direction` exactly when enough was seen and no two neighbors count. Only a measured one has
+  a twist, and it has a size exactly when both of those faces count. Finding the planes, telling that
+  it's irregular, that a well seen face does count, the directions of the lean and offset, and the
+  values of the twist and sizes are only tested.
 
 The limits and formulas that these rest on are written out a second time for the claims, in
 src/terms/, so that a slip in the code's own doesn't change both.
@@ -190,9 +240,9 @@ All of this is on simulated scans with 2 mm of noise. **It hasn't been tried on 
 - That the surfaces are found, and that scaffold tubes aren't. On a propped floor, leans are within
   0.2 mm/m of the truth and offsets within 1 mm. A capital is partly fitted with its column, and
   has put its lean out by 0.4 mm/m.
-- That a taper or a wrapping of up to 8 mm doesn't give a column the wrong verdict, and that its lean
+- That a taper or a wrapping of up to 8 mm doesn't give a round column the wrong verdict, and that its lean
   is within 0.8 mm/m from one side and 0.2 mm/m from two.
-- That a column with one or two boards, each 3 mm thick or more, is unmeasured or else within
+- That a round column with one or two boards, each 3 mm thick or more, is unmeasured or else within
   0.5 mm/m and 2 mm of the truth, and that a board that's 25 mm clear doesn't make it irregular. With a
   ring of boards, 2 of 1,000 were just outside those figures.
 - That a wall with 2 m or more out of tolerance isn't passed, wherever the scanner stood, and that a
@@ -203,11 +253,17 @@ All of this is on simulated scans with 2 mm of noise. **It hasn't been tried on 
   passes with a gap of up to 1.2 m, and not with one of 1.5 m or more. Under a ceiling at 3.2 m, a
   lintel of 0.33 m is enough, and one of 0.24 m isn't.
 - That a part that's about a thickness out, with both faces in view, fails by its own figures.
-- That a column, a wall or 2 m of a wall isn't passed if its top 0.4 m or more has slipped by enough
+- That a round column, a wall or 2 m of a wall isn't passed if its top 0.4 m or more has slipped by enough
   to make a lean of 3 mm/m, from a scanner as close as 0.8 m. The members are 3.2 m high. A wall's top
   is still within reach, and a column's still rests on it. A top that's bent over by only about 20 mm
   has been missed, now and then, where boards hid parts of the wall.
 - That props in an opening, with or without rails, don't change a wall's verdict.
+- That a bare rectangular column is measured to 0.5 mm/m, 2 mm and 0.3 degrees, at any angle. Its sides
+  are 0.2 to 1.2 m, and it's scanned from up to 7 m, off a corner. With boards, props, a wall or a
+  sheet, it's measured as well as that or is unmeasured. About two in five with boards are irregular.
+  From 7 to 16 m, so is one true column in 100 that's built into a wall.
+- That a rectangular column isn't passed if its top 0.4 m or more has slipped by enough to make a lean
+  of 3 mm/m, and is still within reach.
 - That the labels are the same on any number of threads, which the proof takes for granted. The
   compiler does check that the call reads no clock, file or outside random source.
 - The C++ in hosts/cpp/.
