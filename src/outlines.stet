@@ -11,6 +11,10 @@ pub type Side = Int where 0 <= it < 4
 
 pub const sides: [Side; 4] = [0, 1, 2, 3]
 
+pub fn for_each_side<T: Plain>(item_at: fn(Side) -> T) -> [T; 4] {
+  [item_at(0), item_at(1), item_at(2), item_at(3)]
+}
+
 pub fn next(side: Side) -> Side { (side + 1) % 4 }
 pub fn opposite(side: Side) -> Side { (side + 2) % 4 }
 pub fn previous(side: Side) -> Side { (side + 3) % 4 }

@@ -2,11 +2,10 @@
 
 part terms/rectangles
 
-import arrays
 import vectors { vec2 }
 import ./coverage { Coverage, Sheet, Spot, coverage }
 import ./faces { Face, Near, Window, is_near_plane }
-import ./outlines { Outline, Side, next, sides }
+import ./outlines { Outline, Side, for_each_side, next, sides }
 import ./scan { Scan, is_among, min_alignment_cosine }
 import ./shapes { PlanPoint, Point, Shape, is_coordinate }
 import ./solidity { is_solid }
@@ -58,14 +57,14 @@ data Survey { rough: Outline, faces: List<Face>, outline: Outline, is_solid: Boo
 fn Rectangle.survey(self, scan: Scan, criteria: Criteria) -> Survey {
   claim @is_surveyed(scan, criteria, result)
 
-  design = arrays.map(sides, side => @zone(criteria, side))
+  design = for_each_side(side => @zone(criteria, side))
   nearby = @surroundings(scan, criteria)
   near = design.map(zone => Near.of(nearby, zone))
 
   // Each face ends at its neighbors, so they're all found roughly before any is measured.
   rough = Outline {
     design,
-    found: arrays.map(sides, side => {
+    found: for_each_side(side => {
       Window.of(Outline { design }, side).locate(nearby, criteria, near[side])
     }),
   }
@@ -73,7 +72,7 @@ fn Rectangle.survey(self, scan: Scan, criteria: Criteria) -> Survey {
   faces = sides.map(side => Window.of(rough, side).face(nearby, criteria, near[side]))
   outline = Outline {
     design,
-    found: arrays.map(sides, side => if faces[side].state is :flat(plane) { plane } else { none }),
+    found: for_each_side(side => if faces[side].state is :flat(plane) { plane } else { none }),
   }
 
   Survey { rough, faces, outline, is_solid: is_solid(nearby, outline) }
