@@ -1,10 +1,8 @@
 # Notes
 
 ## Open questions about the spec
-- **Is a rectangular column passed if a face is seen inside it, out of reach?** The ticket takes a face
-  that doesn't count to be where it should be. But then the end of a wall, or a column that's 150 mm
-  too narrow, would pass against rule 10. So it's irregular. A face that's that far outside the design
-  can't be told from a sheet or a wall, and counts as unseen.
+- **How little may be left between the bands?** The ticket sets no least height, so there's none, as
+  there's none for a member that's shortened by hand. Rule 3 then goes by what's between the bands.
 
 ## Rules that must always hold
 1. A point belongs to at most one surface, and lies on the surface that its label names.
@@ -24,11 +22,17 @@
 10. A rectangular column is never passed unless it was measured in both directions, and all four
     edges are within tolerance.
 11. A rectangular column that's true passes if it was seen well enough, at any angle.
+12. What stands in a band never moves a member's figures by more than 0.5 mm/m or 2 mm.
+13. The bands never change a label, and with both at 0, nothing is left out.
 
 ## Other rules
+- A member is judged on what's between its bands, so in these notes its height, its ends and its
+  coverage are those of that part. Only "the designed bottom" is the level that the design gives.
+- Every offset is taken at the designed bottom, with the measured lean carried down to it, and that's
+  the one that a verdict or a choice of the worst face, end, edge or stretch goes by.
 - Lean and offset come from one cylinder or plane, fitted to the member's points between its bottom
-  and top, or to those of a wall's worst stretch. Offset is taken at the designed bottom. A bow in
-  a member's height, or a local bulge, isn't reported.
+  and top, or to those of a wall's worst stretch. A bow in a member's height, or a local bulge, isn't
+  reported.
 - Each part of a member counts in its fit by its area, and not by its number of points. So a top
   that has slipped reads as a lean, or makes the member irregular.
 - Where a round column's girth clearly varies, as with a taper or a thin wrapping, each of 32 rings is given
@@ -80,7 +84,8 @@
 - Dust isn't a sight of a face, so a strip only counts toward a 2 m if it has a solid part with
   nothing in front or behind, or is one line of at least eight points.
 - A strip is out of place if it's further from the design than `max_offset` and `max_lean` together
-  allow at its height. Where every strip of a face is, for about 1.85 m, none of that was seen.
+  allow at its height above the designed bottom. Where every strip of a face is, for about 1.85 m,
+  none of that was seen.
 - On a wall whose other face wasn't seen anywhere, a sheet that's under 2 m long isn't a second face.
   On any other wall it is.
 - A rectangular column's girth is its perimeter, and its coverage is of the four faces together. Each
@@ -93,6 +98,8 @@
   It has a width or a depth only if both of those faces count. None of the three has a tolerance.
 - Boards, props and a wall that it's built into are never measured in a rectangular column's place,
   and a top that has slipped counts against it. Where the points can't settle it, it's irregular.
+- It's irregular if a face is seen inside it, out of reach, as at the end of a wall. A face that's that
+  far outside the design can't be told from a sheet or a wall, and counts as unseen.
 - A rectangular column's face runs between its neighbors as they were found, so its coverage follows a
   column that's out of place. It goes by the points there, with any label or none, apart from tubes,
   pipes and planes that face another way. Points within `max_distance` of either end are left out.
