@@ -11,7 +11,7 @@ import ./src/rectangles { Rectangle }
 import ./src/scan { Scan }
 import ./src/search { Search }
 import ./src/shapes { Point, Shape, is_coordinate }
-import ./src/verdicts { Criteria, Finding }
+import ./src/verdicts { Criteria, Finding, not_found }
 import ./src/walls { Wall }
 
 pub type Member = column(Column) | wall(Wall) | rectangle(Rectangle)
@@ -48,7 +48,9 @@ export fn describe_problem(problem: Problem) -> Text {
     :too_many_points => "a scan can have at most {max_points} points"
     :bad_search =>
       "the search needs positive, finite lengths, radii in order, and a resolution of at least 1e-6"
-    :bad_criteria => "tolerances have to be positive and finite, and fractions over 0 and at most 1"
+    :bad_criteria =>
+      "tolerances have to be positive and finite, and fractions over 0 and at most 1; "
+        + "a band has to be finite and not negative"
     :bad_member(index) =>
       "member {index} has a bad position or size, or a radius outside the search's range"
     :bad_point(index) => "point {index} isn't finite, or is over 1e9 m from the origin"
@@ -102,17 +104,28 @@ export fn check_floor(
     }
   }
 
-  // No finding says that more was seen than its own member's points show.
+  // A member with nothing left between its bands isn't found.
+  claim if succeeds {
+    every i, member in design {
+      if member.stated_part(settings.criteria) is none { is_not_found(result.findings[i]) }
+    }
+  }
+
+  // No finding says that more was seen than its own member's points show, between its bands.
   claim if succeeds {
     scan = Scan.new(points, labels, result.surfaces, settings.search)
-    every i, member in design { member.was_seen(scan, settings.criteria, result.findings[i]) }
+    every i, member in design {
+      if member.stated_part(settings.criteria) is some(part) {
+        part.was_seen(scan, settings.criteria, result.findings[i])
+      }
+    }
   }
 
   // No wall is passed while a stretch of it is out, and one that's sound is passed.
   claim if succeeds {
     scan = Scan.new(points, labels, result.surfaces, settings.search)
     every i, member in design {
-      if member is :wall(wall) {
+      if member.stated_part(settings.criteria) is some(:wall(wall)) {
         (result.findings[i].verdict is :passed(_)) == wall.deserves_pass(scan, settings.criteria)
       }
     }
@@ -123,7 +136,9 @@ export fn check_floor(
   claim if succeeds {
     scan = Scan.new(points, labels, result.surfaces, settings.search)
     every i, member in design {
-      member.is_judged_right(scan, settings.criteria, result.findings[i])
+      if member.stated_part(settings.criteria) is some(part) {
+        part.is_judged_right(scan, settings.criteria, result.findings[i])
+      }
     }
   }
 
@@ -178,16 +193,43 @@ fn Member.is_valid(self, search: Search) -> Bool {
 }
 
 fn Member.check(self, scan: Scan, criteria: Criteria) -> Finding {
+  spec stated = @stated_part(criteria)
+
   claim if criteria.is_valid() { result.follows(criteria) }
-  claim @was_seen(scan, criteria, result)
-  claim if criteria.is_valid() { @is_judged_right(scan, criteria, result) }
-  claim if criteria.is_valid() and self is :wall(wall) {
+  claim if stated is none { is_not_found(result) }
+  claim if stated is some(part) { part.was_seen(scan, criteria, result) }
+  claim if criteria.is_valid() and stated is some(part) {
+    part.is_judged_right(scan, criteria, result)
+  }
+
+  claim if criteria.is_valid() and stated is some(:wall(wall)) {
     (result.verdict is :passed(_)) == wall.deserves_pass(scan, criteria)
   }
 
-  match self {
+  part = @between_bands(criteria) else return not_found
+  match part {
     :column(column) => column.check(scan, criteria)
     :wall(wall) => wall.check(scan, criteria)
     :rectangle(rectangle) => rectangle.check(scan, criteria)
+  }
+}
+
+// Returns it shortened by the bands, or none if that leaves nothing.
+fn Member.between_bands(self, criteria: Criteria) -> Member? {
+  claim identical(result, @stated_part(criteria))
+
+  (designed_bottom, designed_top) = match self {
+    :column(column) => (column.bottom, column.top)
+    :wall(wall) => (wall.bottom, wall.top)
+    :rectangle(rectangle) => (rectangle.bottom, rectangle.top)
+  }
+
+  (bottom, top) = (designed_bottom + criteria.foot_band, designed_top - criteria.head_band)
+  if bottom >= top { return none }
+
+  match self {
+    :column(column) => :column(Column { ..column, bottom, top })
+    :wall(wall) => :wall(Wall { ..wall, bottom, top })
+    :rectangle(rectangle) => :rectangle(Rectangle { ..rectangle, bottom, top })
   }
 }

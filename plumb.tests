@@ -1,5 +1,5 @@
 import vectors { vec2, vec3 }
-import ./src/scenes { dust, east, noisy, north, origin, panel, scaffold, shaft, up }
+import ./src/scenes { dust, east, noisy, north, origin, panel, prism, scaffold, shaft, up }
 
 const column = Column { center: vec2(0.5, 0.6), radius: 0.15, bottom: 0.0, top: 2.0 }
 
@@ -83,6 +83,12 @@ test "criteria that make no sense are refused" {
   expect refusal([origin], Settings { criteria }) == some(:bad_criteria)
 }
 
+test "a band that's negative or isn't finite is refused" {
+  bad = each(-0.1, F64.nan(), F64.infinity(), -F64.infinity())
+  criteria = each(Criteria { foot_band: bad }, Criteria { head_band: bad })
+  expect refusal([origin], Settings { criteria }) == some(:bad_criteria)
+}
+
 test "a member that makes no sense is refused" {
   member = each(
     Member.column(Column { ..column, radius: 250.0 }),
@@ -156,6 +162,55 @@ test "the caller's criteria are the ones that apply" {
 
 test "the labels don't depend on the design" {
   expect checked(room(), room_design).1 == checked(room(), []).1
+}
+
+type Kind = column | wall | rectangle
+
+fn Kind.design(self, bottom: F64 = 0.0, top: F64 = 2.0) -> Member {
+  match self {
+    :column => :column(Column { ..column, bottom, top })
+    :wall => :wall(Wall { ..wall, bottom, top })
+    :rectangle => :rectangle(Rectangle { ..rectangle, bottom, top })
+  }
+}
+
+// Returns points on it between two levels. Its lean, and its offset at level 0, are to the north.
+fn Kind.built(self, from: F64, to: F64, offset: F64 = 0.0, lean: F64 = 0.0) -> List<Point> {
+  (foot, rise) = (north * (offset + lean * from) + up * from, (up + north * lean) * (to - from))
+  match self {
+    :column => shaft(foot + Point.of(column.center, 0.0), rise, column.radius)
+    :wall => panel(foot, east * 2.0, rise)
+    :rectangle => prism([foot, foot + east * 0.4, foot + (east - north) * 0.4], rise)
+  }
+}
+
+fn finding_on(points: [Point], member: Member, criteria: Criteria = Criteria {}) -> Finding {
+  checked(noisy(points), [member], Settings { criteria }).0.findings[0]
+}
+
+test "what's in a band is ignored, and what's between the bands isn't" {
+  kind = each(Kind.all)
+  points = kind.built(0.0, 0.3, 0.04) + kind.built(0.3, 1.6) + kind.built(1.6, 2.0, 0.04)
+  both = Criteria { foot_band: 0.35, head_band: 0.45 }
+  finding = finding_on(points, kind.design(), both)
+  expect finding.verdict is :passed(_) and finding.seen.height > 0.95
+  expect finding.seen == finding_on(points, kind.design(0.35, 2.0 - 0.45)).seen
+
+  for one in [Criteria { ..both, foot_band: 0.0 }, Criteria { ..both, head_band: 0.0 }] {
+    expect finding_on(points, kind.design(), one).verdict is not :passed(_)
+  }
+}
+
+test "a member with nothing left between its bands isn't found" {
+  kind = each(Kind.all)
+  (foot_band, head_band) = each((1.0, 1.0), (2.0, 0.0), (0.0, 2.0), (1.5, 1.5), (1e308, 1e308))
+  expect finding_on(kind.built(0.0, 2.0), kind.design(), Criteria { foot_band, head_band })
+    == not_found
+}
+
+test "the labels don't depend on the bands" {
+  criteria = Criteria { foot_band: 0.5, head_band: 0.5 }
+  expect checked(room(), room_design, Settings { criteria }).1 == checked(room(), room_design).1
 }
 
 // Most generated numbers are refused, so these are spread over the range that isn't.

@@ -15,6 +15,11 @@ pub data Criteria {
   // or perimeter, or a wall's length. One scanner position sees a little under half of a column.
   min_height_seen: F64 = 0.6,
   min_girth_seen: F64 = 1.0 / 3.0,
+
+  // The heights that are left out above each member's bottom and below its top, where guards and
+  // formwork stand. A member is judged on what's between them.
+  foot_band: F64 = 0.0,
+  head_band: F64 = 0.0,
 }
 
 pub fn Criteria.is_valid(self) -> Bool {
@@ -22,6 +27,8 @@ pub fn Criteria.is_valid(self) -> Bool {
     and 0.0 < @max_offset < F64.infinity()
     and 0.0 < @min_height_seen <= 1.0
     and 0.0 < @min_girth_seen <= 1.0
+    and 0.0 <= @foot_band < F64.infinity()
+    and 0.0 <= @head_band < F64.infinity()
 }
 
 // `toward` is a direction on the plan. Its length is 1, or 0 if the amount is.

@@ -47,6 +47,8 @@ spec fn is_usable_criteria(criteria: Criteria) -> Bool {
     and is_positive(criteria.max_offset)
     and 0.0 < criteria.min_height_seen <= 1.0
     and 0.0 < criteria.min_girth_seen <= 1.0
+    and 0.0 <= criteria.foot_band <= F64.max_value()
+    and 0.0 <= criteria.head_band <= F64.max_value()
 }
 
 spec fn is_usable_member(member: Member, search: Search) -> Bool {
@@ -103,6 +105,28 @@ spec fn lies_on(point: Point, shape: Shape, max_distance: F64) -> Bool {
 }
 
 spec fn is_unit(v: Point) -> Bool { (v.x * v.x + v.y * v.y + v.z * v.z - 1.0).abs() <= 1e-9 }
+
+// What's left of a member between its bands, if anything is.
+spec fn Member.stated_part(self, criteria: Criteria) -> Member? {
+  (foot, head) = (criteria.foot_band, criteria.head_band)
+  match self {
+    :column(whole) if whole.bottom + foot >= whole.top - head => none
+    :wall(whole) if whole.bottom + foot >= whole.top - head => none
+    :rectangle(whole) if whole.bottom + foot >= whole.top - head => none
+    :column(whole) =>
+      :column(Column { ..whole, bottom: whole.bottom + foot, top: whole.top - head })
+    :wall(whole) => :wall(Wall { ..whole, bottom: whole.bottom + foot, top: whole.top - head })
+    :rectangle(whole) =>
+      :rectangle(Rectangle { ..whole, bottom: whole.bottom + foot, top: whole.top - head })
+  }
+}
+
+spec fn is_not_found(finding: Finding) -> Bool {
+  finding.verdict is :unmeasured(:not_found)
+    and finding.seen.height == 0.0
+    and finding.seen.girth == 0.0
+    and finding.is_plain()
+}
 
 spec fn Member.was_seen(self, scan: Scan, criteria: Criteria, finding: Finding) -> Bool {
   match self {
