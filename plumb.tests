@@ -1,5 +1,7 @@
 import vectors { vec2, vec3 }
-import ./src/scenes { dust, east, noisy, north, origin, panel, prism, scaffold, shaft, up }
+import ./src/scenes {
+  dust, east, error_of, noisy, north, origin, panel, prism, scaffold, shaft, up,
+}
 
 const column = Column { center: vec2(0.5, 0.6), radius: 0.15, bottom: 0.0, top: 2.0 }
 
@@ -199,6 +201,29 @@ test "what's in a band is ignored, and what's between the bands isn't" {
   for one in [Criteria { ..both, foot_band: 0.0 }, Criteria { ..both, head_band: 0.0 }] {
     expect finding_on(points, kind.design(), one).verdict is not :passed(_)
   }
+}
+
+test "the offset is taken at the designed bottom, and the verdict goes by that" {
+  (kind, (offset, lean)) = (each(Kind.all), each((0.024, 0.002), (0.026, -0.002)))
+  points = kind.built(1.0, 3.0, offset, lean)
+  verdict = finding_on(points, kind.design(top: 3.0), Criteria { foot_band: 1.0 }).verdict
+  (:passed(measured) | :failed(measured)) = verdict else panic("{verdict}")
+  expect (verdict is :passed(_)) == (offset < 0.025)
+  expect error_of(measured.lean, vec2(0.0, lean)) < 0.0003
+  expect error_of(measured.offset, vec2(0.0, offset)) < 0.0007
+}
+
+test "a wall's worst stretch is the one that's furthest out at the designed bottom" {
+  pours = [(0.0, 0.0), (0.029, 0.002), (-0.031, 0.002)]
+  var points = List<Point>()
+  for i, (offset, lean) in pours {
+    foot = vec3(2.5 * F64(i), offset + 1.5 * lean, 1.5)
+    points += panel(foot, east * 2.5, (up + north * lean) * 2.5)
+  }
+
+  long = Member.wall(Wall { ..wall, end: vec2(7.5, -0.1), top: 4.0 })
+  expect finding_on(points, long, Criteria { foot_band: 1.5 }).verdict is :failed(measured)
+    and error_of(measured.offset, vec2(0.0, -0.031)) < 0.001
 }
 
 test "a member with nothing left between its bands isn't found" {

@@ -25,6 +25,7 @@ pub fn Column.is_valid(self, search: Search) -> Bool {
 // A cylinder whose radius is off by more than this fraction is something else, like a duct.
 const radius_tolerance = 0.1
 
+// The bands have been cut off it, so its designed bottom is `foot_band` below its own.
 pub fn Column.check(self, scan: Scan, criteria: Criteria) -> Finding {
   claim if criteria.is_valid() { result.follows(criteria) }
   claim @was_seen(scan, criteria, result.seen)
@@ -104,10 +105,10 @@ fn Column.measure_axis(self, criteria: Criteria, even: Cylinder, samples: [Point
   rings = @rings(samples)
   centered = try refine_axis(even, rings)
   (before, after) = (off_center(even, rings), off_center(centered, rings))
-  plain = @measure(even)
+  plain = @measure(criteria, even)
   if before - after <= max_chance_gain * after / F64(samples.size) { return plain }
 
-  measured = @measure(centered)
+  measured = @measure(criteria, centered)
   if measured.passes(criteria) == plain.passes(criteria) { measured } else { none }
 }
 
@@ -231,10 +232,10 @@ fn Column.is_like(self, cylinder: Cylinder) -> Bool {
     and (cylinder.radius - @radius).abs() <= radius_tolerance * @radius
 }
 
-fn Column.measure(self, cylinder: Cylinder) -> Measurement {
+fn Column.measure(self, criteria: Criteria, cylinder: Cylinder) -> Measurement {
   Measurement {
     lean: Deviation.of(slope(cylinder)),
-    offset: Deviation.of(axis_at(cylinder, @bottom) - @center),
+    offset: Deviation.of(axis_at(cylinder, @bottom - criteria.foot_band) - @center),
   }
 }
 

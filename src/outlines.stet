@@ -20,7 +20,8 @@ pub fn opposite(side: Side) -> Side { (side + 2) % 4 }
 pub fn previous(side: Side) -> Side { (side + 3) % 4 }
 
 // Each zone runs clockwise, so its left is outside the column. The planes' normals point out too.
-pub data Outline { design: [Zone; 4], found: [Plane?; 4] = [none; 4] }
+// The feet of its edges are at the designed bottom, which is `foot_band` below the zones.
+pub data Outline { design: [Zone; 4], found: [Plane?; 4] = [none; 4], foot_band: F64 = 0.0 }
 
 // A face that wasn't found is parallel to its opposite, or as designed if that wasn't either.
 pub fn Outline.plane(self, side: Side) -> Plane {
@@ -67,7 +68,8 @@ fn Outline.edge(self, side: Side) -> Measurement {
 
 // Returns how far the foot of that edge is from its designed corner.
 fn Outline.shift(self, side: Side) -> PlanPoint {
-  (a, b, corner) = (@plane(previous(side)), @plane(side), @design[side].corner)
+  (a, b) = (@plane(previous(side)), @plane(side))
+  corner = Point.of(@design[side].corner.xy(), @design[side].corner.z - @foot_band)
   crossing(a, -a.height_of(corner), b, -b.height_of(corner))
 }
 

@@ -55,6 +55,13 @@ test "a twist moves the corners, and doesn't change the size" {
   expect outline.size(1) is some(depth) and depth.is_near(0.3, 1e-9)
 }
 
+test "the offset and the size are carried down through the foot band" {
+  found = [face(east, 0.45, 0.002), none, face(-east, 0.45, 0.001), face(north, 0.15)]
+  outline = Outline { design, found, foot_band: 2.0 }
+  expect error_of(outline.measure().offset, vec2(-0.004, 0.0)) < 1e-9
+  expect outline.size(0) is some(width) and width.is_near(0.894, 1e-9)
+}
+
 test "an edge that can't be worked out is the worst" {
   var found = [face(east, 0.45), face(-north, 0.15), face(-east, 0.45), face(north, 0.15)]
   found[each(0..4)] = Plane { center: origin, normal: up }

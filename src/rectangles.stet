@@ -25,6 +25,7 @@ pub fn Rectangle.is_valid(self) -> Bool {
     and @bottom < @top
 }
 
+// The bands have been cut off it, so its designed bottom is `foot_band` below its own.
 pub fn Rectangle.check(self, scan: Scan, criteria: Criteria) -> Finding {
   claim if criteria.is_valid() { result.follows(criteria) }
   claim @was_seen(scan, criteria, result.seen)
@@ -73,6 +74,7 @@ fn Rectangle.survey(self, scan: Scan, criteria: Criteria) -> Survey {
   outline = Outline {
     design,
     found: for_each_side(side => if faces[side].state is :flat(plane) { plane } else { none }),
+    foot_band: criteria.foot_band,
   }
 
   Survey { rough, faces, outline, is_solid: is_solid(nearby, outline) }

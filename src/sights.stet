@@ -97,7 +97,7 @@ fn Sight.length_checked(self, start: Int, criteria: Criteria) -> Int {
 // Whether a face that's within tolerance could pass through it. It may be too low to show a lean.
 fn is_in_place(strip: Strip, criteria: Criteria) -> Bool {
   middle = centroid(strip.points)
-  middle.y.abs() <= criteria.max_offset + criteria.max_lean * middle.z
+  middle.y.abs() <= criteria.max_offset + criteria.max_lean * (criteria.foot_band + middle.z)
 }
 
 const level_count = 64

@@ -65,6 +65,13 @@ test "a band that's out of place isn't a sight of the wall, though it's too low 
   expect unseen(piers + face(1.0, 3.0, bottom: 1.2, offset: each(0.035, -0.09))) is not none
 }
 
+test "a strip's place allows for a lean from the designed bottom, below the foot band" {
+  criteria = Criteria { foot_band: 2.0 }
+  expect unseen(face(0.0, 6.0, offset: 0.031), criteria: criteria) is none
+  expect unseen(face(0.0, 6.0, offset: 0.035), criteria: criteria) is not none
+  expect unseen(face(0.0, 6.0, offset: 0.031)) is not none
+}
+
 test "a recess or a sheet that's under 2 m long counts as seen" {
   expect unseen(face(0.0, 2.0) + face(2.0, 3.7, offset: 0.05) + face(3.7, 6.0)) is none
 }

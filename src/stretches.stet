@@ -1,6 +1,7 @@
 // Measures each stretch of a wall's face by itself. One plane for the whole face follows the part
 // that's nearest the scanner, where most of the points are, and can miss the rest.
 
+import vectors { vec3 }
 import ./fitting { max_chance_gain }
 import ./scan { Scan, min_alignment_cosine }
 import ./shapes { Plane, Point, Shape }
@@ -235,12 +236,13 @@ fn Face.measure(self, strips: [Strip], own: Plane) -> Stretch {
   Stretch { measurement: @stance(strips, own), is_on_whole: false }
 }
 
-// The offset is the plane's, at its worse end. A plane that's fitted across a small step overshoots
-// it, so the offset is held to what some strip shows.
+// The offset is the plane's, at the designed bottom and its worse end. A plane that's fitted across
+// a small step overshoots it, so the offset is held to what some strip shows.
 fn Face.stance(self, strips: [Strip], plane: Plane) -> Measurement {
   (skew, lean) = (-plane.normal.x / plane.normal.y, -plane.normal.z / plane.normal.y)
-  center = plane.center
-  middles = strips.map(strip => centroid(strip.points))
+  band = vec3(0.0, 0.0, @criteria.foot_band)
+  center = plane.center + band
+  middles = strips.map(strip => centroid(strip.points) + band)
   fitted = furthest_out(middles.map(at => center.y + skew * (at.x - center.x) - lean * center.z))
   shown = furthest_out(middles.map(at => at.y - lean * at.z))
 

@@ -17,7 +17,8 @@ pub data Criteria {
   min_girth_seen: F64 = 1.0 / 3.0,
 
   // The heights that are left out above each member's bottom and below its top, where guards and
-  // formwork stand. A member is judged on what's between them.
+  // formwork stand. A member is judged on what's between them, but its offset and size are still
+  // those at its designed bottom, with its lean carried down to there.
   foot_band: F64 = 0.0,
   head_band: F64 = 0.0,
 }

@@ -29,6 +29,7 @@ fn Wall.forward(self) -> PlanPoint { (@end - @start) / @length() }
 fn Wall.leftward(self) -> PlanPoint { @forward().perpendicular() }
 
 // Judges each face as a whole, and then by its stretches. A pass needs a sight of every 2 m.
+// The bands have been cut off it, so its designed bottom is `foot_band` below its own.
 pub fn Wall.check(self, scan: Scan, criteria: Criteria) -> Finding {
   claim if criteria.is_valid() { result.follows(criteria) }
   claim if criteria.is_valid() {
@@ -239,7 +240,8 @@ fn Wall.check_face(self, scan: Scan, criteria: Criteria, near: F64, designed: F6
     and F64(strays.size) <= max_stray_share * F64(points.size + strays.size)
     and not @is_band(scan, strays, seen)
 
-  finding = judge(seen, if is_regular { @measure(plane, designed) } else { none }, criteria)
+  finding =
+    judge(seen, if is_regular { @measure(criteria, plane, designed) } else { none }, criteria)
   is_warped = finding.verdict is :unmeasured(:irregular)
     and (not is_flat or @is_band(scan, strays, @seen_of_all(scan, criteria, near)))
   Face { finding, plane, is_warped }
@@ -308,11 +310,11 @@ fn largest_flat_part(scan: Scan, take pieces: List<Piece>) -> (List<Point>, List
   (points, strays)
 }
 
-fn Wall.measure(self, plane: Plane, designed: F64) -> Measurement {
-  leftward = @leftward()
+fn Wall.measure(self, criteria: Criteria, plane: Plane, designed: F64) -> Measurement {
+  (leftward, level) = (@leftward(), @bottom - criteria.foot_band)
   facing = plane.normal.xy().dot(leftward)
-  at_start = (plane.center - Point.of(@start, @bottom)).dot(plane.normal) / facing - designed
-  at_end = (plane.center - Point.of(@end, @bottom)).dot(plane.normal) / facing - designed
+  at_start = (plane.center - Point.of(@start, level)).dot(plane.normal) / facing - designed
+  at_end = (plane.center - Point.of(@end, level)).dot(plane.normal) / facing - designed
 
   Measurement {
     lean: Deviation.of(leftward * (-plane.normal.z / facing)),

@@ -21,7 +21,8 @@ spec fn Outline.lean_at(self, side: Side) -> F64 {
 spec fn Outline.offset_at(self, side: Side) -> F64 {
   opaque
 
-  (a, b, corner) = (@stated_plane((side + 3) % 4), @stated_plane(side), @design[side].corner)
+  (a, b, above) = (@stated_plane((side + 3) % 4), @stated_plane(side), @design[side].corner)
+  corner = Point { ..above, z: above.z - @foot_band }
   (to_a, to_b) = (-(corner - a.center).dot(a.normal), -(corner - b.center).dot(b.normal))
   distance_to_meet(a.normal, to_a, b.normal, to_b)
 }

@@ -33,22 +33,24 @@ pub spec fn Rectangle.is_judged_right(
 }
 
 // Whether each face has only its own points, and counts only if they show enough of it, and whether
-// the outline is of this design and has the planes of just the flat faces.
+// the outline is of this design, down to its bottom, and has the planes of just the flat faces.
 spec fn Rectangle.is_surveyed(self, scan: Scan, criteria: Criteria, survey: Survey) -> Bool {
-  survey.faces.size == 4 and every side: Side {
-    (face, zone) = (survey.faces[side], @stated_zone(criteria, side))
-    identical(survey.rough.design[side], zone)
-      and identical(survey.outline.design[side], zone)
-      and identical(
-        survey.outline.found[side],
-        if face.state is :flat(plane) { some(plane) } else { none },
-      )
-      and (every point in face.points {
-        scan.has(point) and @spans(scan, point) and is_near_plane(zone, scan.search, point)
-      })
-      and (face.state is :unseen
-        or Window.of(survey.rough, side).is_shown_enough(scan.search, criteria, face.points))
-  }
+  survey.faces.size == 4
+    and identical(survey.outline.foot_band, criteria.foot_band)
+    and every side: Side {
+      (face, zone) = (survey.faces[side], @stated_zone(criteria, side))
+      identical(survey.rough.design[side], zone)
+        and identical(survey.outline.design[side], zone)
+        and identical(
+          survey.outline.found[side],
+          if face.state is :flat(plane) { some(plane) } else { none },
+        )
+        and (every point in face.points {
+          scan.has(point) and @spans(scan, point) and is_near_plane(zone, scan.search, point)
+        })
+        and (face.state is :unseen
+          or Window.of(survey.rough, side).is_shown_enough(scan.search, criteria, face.points))
+    }
 }
 
 // Whether a point is between its ends, clear of the floor and the ceiling.
