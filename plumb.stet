@@ -8,10 +8,10 @@ import ./src/columns { Column }
 import ./src/extraction { unlabeled }
 import ./src/labeling { Surface, find_surfaces, labels_for }
 import ./src/rectangles { Rectangle }
-import ./src/scan { Scan }
+import ./src/scan { Scan, is_among }
 import ./src/search { Search }
 import ./src/shapes { Point, Shape, is_coordinate }
-import ./src/verdicts { Criteria, Finding, not_found }
+import ./src/verdicts { Criteria, Deviation, Finding, not_found }
 import ./src/walls { Wall }
 
 pub type Member = column(Column) | wall(Wall) | rectangle(Rectangle)
@@ -100,7 +100,7 @@ export fn check_floor(
   claim if succeeds {
     scan = Scan.new(points, labels, result.surfaces, settings.search)
     every i, member in design {
-      identical(result.findings[i], member.check(scan, settings.criteria))
+      identical(result.findings[i], member.check(points, scan, settings.criteria))
     }
   }
 
@@ -111,33 +111,22 @@ export fn check_floor(
     }
   }
 
-  // No finding says that more was seen than its own member's points show, between its bands.
+  // Any other finding is true of what's between the bands, in this scan. If there's a band, it may
+  // instead be true in a search of just the points there.
   claim if succeeds {
     scan = Scan.new(points, labels, result.surfaces, settings.search)
     every i, member in design {
       if member.stated_part(settings.criteria) is some(part) {
-        part.was_seen(scan, settings.criteria, result.findings[i])
+        part.has_true_finding(points, scan, settings.criteria, result.findings[i])
       }
     }
   }
 
-  // No wall is passed while a stretch of it is out, and one that's sound is passed.
+  // No figure is far from the one that's found when the points in the bands are thrown away.
   claim if succeeds {
-    scan = Scan.new(points, labels, result.surfaces, settings.search)
-    every i, member in design {
-      if member.stated_part(settings.criteria) is some(:wall(wall)) {
-        (result.findings[i].verdict is :passed(_)) == wall.deserves_pass(scan, settings.criteria)
-      }
-    }
-  }
-
-  // A rectangular column is passed only if it was measured in both directions and all four edges
-  // are within tolerance, and then it is. No other member has a twist or a size.
-  claim if succeeds {
-    scan = Scan.new(points, labels, result.surfaces, settings.search)
     every i, member in design {
       if member.stated_part(settings.criteria) is some(part) {
-        part.is_judged_right(scan, settings.criteria, result.findings[i])
+        part.is_unmoved(points, settings.search, settings.criteria, result.findings[i])
       }
     }
   }
@@ -162,7 +151,7 @@ export fn check_floor(
   scan = Scan.new(points, labels, surfaces, settings.search)
   Report {
     surfaces,
-    findings: parallel.map(design, member => member.check(scan, settings.criteria)),
+    findings: parallel.map(design, member => member.check(points, scan, settings.criteria)),
   }
 }
 
@@ -192,38 +181,33 @@ fn Member.is_valid(self, search: Search) -> Bool {
   }
 }
 
-fn Member.check(self, scan: Scan, criteria: Criteria) -> Finding {
+fn Member.check(self, points: [Point], scan: Scan, criteria: Criteria) -> Finding {
   spec stated = @stated_part(criteria)
 
   claim if criteria.is_valid() { result.follows(criteria) }
   claim if stated is none { is_not_found(result) }
-  claim if stated is some(part) { part.was_seen(scan, criteria, result) }
   claim if criteria.is_valid() and stated is some(part) {
-    part.is_judged_right(scan, criteria, result)
-  }
-
-  claim if criteria.is_valid() and stated is some(:wall(wall)) {
-    (result.verdict is :passed(_)) == wall.deserves_pass(scan, criteria)
+    part.has_true_finding(points, scan, criteria, result)
+      and part.is_unmoved(points, scan.search, criteria, result)
   }
 
   part = @between_bands(criteria) else return not_found
-  match part {
-    :column(column) => column.check(scan, criteria)
-    :wall(wall) => wall.check(scan, criteria)
-    :rectangle(rectangle) => rectangle.check(scan, criteria)
-  }
+  finding = part.measure(scan, criteria)
+  has_bands = criteria.foot_band > 0.0 or criteria.head_band > 0.0
+  if not has_bands or finding.verdict is :unmeasured(_) { return finding }
+
+  // The search may have tilted a surface to take in what's in a band as well. The member's points
+  // that it then missed are all on one side, and the rest have a false lean. So the figures have to
+  // agree with a second search that never sees the bands, and otherwise give way to it.
+  second = part.measure(Scan.of(part.points_around(points, scan.search), scan.search), criteria)
+  if finding.agrees_with(second) { finding } else { second }
 }
 
 // Returns it shortened by the bands, or none if that leaves nothing.
 fn Member.between_bands(self, criteria: Criteria) -> Member? {
   claim identical(result, @stated_part(criteria))
 
-  (designed_bottom, designed_top) = match self {
-    :column(column) => (column.bottom, column.top)
-    :wall(wall) => (wall.bottom, wall.top)
-    :rectangle(rectangle) => (rectangle.bottom, rectangle.top)
-  }
-
+  (designed_bottom, designed_top) = @levels()
   (bottom, top) = (designed_bottom + criteria.foot_band, designed_top - criteria.head_band)
   if bottom >= top { return none }
 
@@ -231,5 +215,50 @@ fn Member.between_bands(self, criteria: Criteria) -> Member? {
     :column(column) => :column(Column { ..column, bottom, top })
     :wall(wall) => :wall(Wall { ..wall, bottom, top })
     :rectangle(rectangle) => :rectangle(Rectangle { ..rectangle, bottom, top })
+  }
+}
+
+fn Member.levels(self) -> (F64, F64) {
+  match self {
+    :column(column) => (column.bottom, column.top)
+    :wall(wall) => (wall.bottom, wall.top)
+    :rectangle(rectangle) => (rectangle.bottom, rectangle.top)
+  }
+}
+
+// This much more is searched than a member is looked for in, so that its neighbors show their
+// shapes.
+const search_margin = 0.5
+
+// Returns the points between its ends that could be a part of it, or count against it. Noise moves
+// a band's points by up to `max_distance`, so that much more is left out at each end.
+fn Member.points_around(self, points: [Point], search: Search) -> List<Point> {
+  claim every point in result { is_among(point, points) and @clears_bands(search, point) }
+
+  (start, end, reach) = match self {
+    :column(column) => (column.center, column.center, 4.0 * column.radius)
+    :wall(wall) => (wall.start, wall.end, 2.0 * wall.thickness)
+    :rectangle(rectangle) => (rectangle.center, rectangle.center, rectangle.width + rectangle.depth)
+  }
+
+  (bottom, top) = @levels()
+  (forward, length) = ((end - start).normalize_or_zero(), (end - start).length())
+  points.filter(point => {
+    from_start = point.xy() - start
+    bottom + search.max_distance < point.z < top - search.max_distance
+      and (from_start - forward * from_start.dot(forward).clamp(0.0, length)).length()
+        < reach + search_margin
+  })
+}
+
+fn Member.measure(self, scan: Scan, criteria: Criteria) -> Finding {
+  claim if criteria.is_valid() {
+    result.follows(criteria) and @is_true_in(scan, criteria, result)
+  }
+
+  match self {
+    :column(column) => column.check(scan, criteria)
+    :wall(wall) => wall.check(scan, criteria)
+    :rectangle(rectangle) => rectangle.check(scan, criteria)
   }
 }

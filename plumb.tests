@@ -1,4 +1,6 @@
 import vectors { vec2, vec3 }
+import ./src/scan { Piece }
+import ./src/shapes { Cylinder, Plane }
 import ./src/scenes {
   dust, east, error_of, noisy, north, origin, panel, prism, scaffold, shaft, up,
 }
@@ -224,6 +226,41 @@ test "a wall's worst stretch is the one that's furthest out at the designed bott
   long = Member.wall(Wall { ..wall, end: vec2(7.5, -0.1), top: 4.0 })
   expect finding_on(points, long, Criteria { foot_band: 1.5 }).verdict is :failed(measured)
     and error_of(measured.offset, vec2(0.0, -0.031)) < 0.001
+}
+
+test "with only a head band, a member's finding is the one that it gets when shortened by hand" {
+  kind = each(Kind.all)
+  points = kind.built(0.0, 1.6, 0.01, 0.002) + kind.built(1.6, 2.0, 0.06)
+  finding = finding_on(points, kind.design(), Criteria { head_band: 0.5 })
+  expect finding.verdict is :passed(_) and finding == finding_on(points, kind.design(top: 1.5))
+}
+
+test "a surface that a band has tilted doesn't tilt the figures" {
+  (kind, lean) = (each(Kind.column, Kind.wall), 0.003)
+  points = noisy(kind.built(1.0, 2.0, 0.0, lean).repeat(8))
+
+  // The search leaves out the points that are too far from its surface, as it would here.
+  (axis, foot) = ((up - north * 0.016).normalize_or_zero(), up + north * 0.0125)
+  shape: Shape = match kind {
+    :column =>
+      :cylinder(Cylinder { center: foot + Point.of(column.center, 0.0), axis, radius: 0.15 })
+    else => :plane(Plane { center: foot, normal: axis.cross(east) })
+  }
+
+  piece = Piece { shape, points: points.filter(point => shape.distance(point) <= 0.01) }
+  scan = Scan { pieces: [piece], clutter: [], search: Search {} }
+  expect kind.design(bottom: 1.0).check(points, scan, Criteria {}).verdict is :passed(_)
+  expect kind.design().check(points, scan, Criteria { foot_band: 1.0 }).verdict is :failed(measured)
+    and error_of(measured.lean, vec2(0.0, lean)) < 0.0002
+}
+
+test "a top that has slipped far counts if it's between the bands, though most of it is in one" {
+  [between, within] = [1.6, 2.0].map(level => {
+    points = Kind.column.built(0.0, level) + Kind.column.built(level, 3.0, 0.2)
+    finding_on(points, Kind.column.design(top: 3.0), Criteria { head_band: 1.0 }).verdict
+  }) else panic("there are two")
+
+  expect between == :unmeasured(:irregular) and within is :passed(_)
 }
 
 test "a member with nothing left between its bands isn't found" {

@@ -51,10 +51,6 @@ pub fn Column.check(self, scan: Scan, criteria: Criteria) -> Finding {
   judge(seen, measurement, criteria)
 }
 
-// Figures that are this close are the same, for a surveyor's purposes.
-const same_lean = 0.0002
-const same_offset = 0.0008
-
 // Measures it without the boards that are on it. What they hide is unseen, and what's left out may
 // be a part of the column. So if they change the figures, it returns none unless enough of the
 // column is bare, and the verdict is the same either way.
@@ -69,9 +65,7 @@ fn Column.measure_bare(
   whole = try @measure_evenly(scan, criteria, cylinder, points)
   bare = bare_points(scan, cylinder, points)
   measured = try @measure_evenly(scan, criteria, cylinder, bare)
-  is_same = measured.lean.distance(whole.lean) <= same_lean
-    and measured.offset.distance(whole.offset) <= same_offset
-  if is_same { return whole }
+  if measured.is_same_as(whole) { return whole }
 
   spots = bare.map(point => @spot(cylinder, point))
   seen = coverage(spots, @sheet(), scan.max_gap(), criteria.min_girth_seen)

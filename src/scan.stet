@@ -2,7 +2,7 @@
 
 import ./extraction { unlabeled }
 import ./grid { cells_per_side }
-import ./labeling { Surface, group, labeled }
+import ./labeling { Surface, find_surfaces, group, labeled }
 import ./search { Search }
 import ./shapes { PlanPoint, Point, Shape }
 
@@ -36,6 +36,13 @@ pub fn Scan.new(points: [Point], labels: [i32], surfaces: [Surface], search: Sea
   }
 
   Scan { pieces, clutter, search }
+}
+
+// Searches these points for their surfaces.
+pub fn Scan.of(points: [Point], search: Search) -> Scan {
+  var labels = List.filled(points.size, unlabeled)
+  surfaces = find_surfaces(points, search, edit labels)
+  Scan.new(points, labels, surfaces, search)
 }
 
 // Whether it has just the caller's points, each with the surface that its label names.

@@ -3,7 +3,6 @@
 import math { tau }
 import random
 import vectors { vec3 }
-import ./labeling { find_surfaces }
 import ./scan { Scan }
 import ./search { Search }
 import ./shapes { PlanPoint, Point }
@@ -87,11 +86,7 @@ pub fn scaffold(corner: Point) -> List<Point> {
 
 // Adds noise to the points, and finds their surfaces.
 pub fn scanned(exact: [Point], seed: Int = 1) -> Scan {
-  points = noisy(exact, seed: seed)
-  search = Search { seed: u64(seed) }
-  var labels = List<i32>.filled(points.size, 0)
-  surfaces = find_surfaces(points, search, edit labels)
-  Scan.new(points, labels, surfaces, search)
+  Scan.of(noisy(exact, seed: seed), Search { seed: u64(seed) })
 }
 
 // Adds noise to the points, and leaves them all on no surface.

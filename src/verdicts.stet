@@ -53,6 +53,14 @@ pub data Measurement {
   offset: Deviation,
 }
 
+// Figures that are this close are the same, for a surveyor's purposes.
+const same_lean = 0.0002
+const same_offset = 0.0008
+
+pub fn Measurement.is_same_as(self, other: Measurement) -> Bool {
+  @lean.distance(other.lean) <= same_lean and @offset.distance(other.offset) <= same_offset
+}
+
 pub type Reason =
   // No surface of the right kind and size is near the designed position.
   | not_found
@@ -87,6 +95,23 @@ pub data Finding {
 }
 
 pub const not_found = Finding { verdict: :unmeasured(:not_found), seen: Coverage {} }
+
+// Whether both were measured, and have the same figures.
+pub fn Finding.agrees_with(self, other: Finding) -> Bool {
+  (:passed(ours) | :failed(ours)) = @verdict else return false
+  (:passed(theirs) | :failed(theirs)) = other.verdict else return false
+  ours.is_same_as(theirs)
+    and is_same_size(@built_width, other.built_width)
+    and is_same_size(@built_depth, other.built_depth)
+}
+
+fn is_same_size(ours: F64?, theirs: F64?) -> Bool {
+  match (ours, theirs) {
+    (some(a), some(b)) => (a - b).abs() <= same_offset
+    (none, none) => true
+    else => false
+  }
+}
 
 // Whether a finding is one that these criteria allow.
 pub spec fn Finding.follows(self, criteria: Criteria) -> Bool {

@@ -9,7 +9,7 @@ hosts/cpp/build.sh
 runs='' failed=0
 for run in 'tests 2 1200 3' 'wall_tests 1 0' 'wall_tests 0 8' 'part_tests 1 0' 'part_tests 0 8' \
   'slip_tests 2 0' 'slip_tests 0 12' 'board_tests 4 12' 'rectangle_tests 4' 'rectangle_draws 0 5' \
-  'band_tests 4'; do
+  'band_tests 4' 'band_draws 0 4'; do
   dist/$run &
   runs="$runs $!"
 done

@@ -128,6 +128,73 @@ spec fn is_not_found(finding: Finding) -> Bool {
     and finding.is_plain()
 }
 
+// The terms from here on are about a member that the bands have been cut off.
+spec fn Member.has_true_finding(
+  self,
+  points: [Point],
+  scan: Scan,
+  criteria: Criteria,
+  finding: Finding,
+) -> Bool {
+  @is_true_in(scan, criteria, finding)
+    or (leaves_out_anything(criteria)
+      and @is_true_in(@second_search(points, scan.search), criteria, finding))
+}
+
+spec fn leaves_out_anything(criteria: Criteria) -> Bool {
+  criteria.foot_band != 0.0 or criteria.head_band != 0.0
+}
+
+spec fn Member.clears_bands(self, search: Search, point: Point) -> Bool {
+  noise = search.max_distance
+  match self {
+    :column(column) => column.bottom + noise < point.z < column.top - noise
+    :wall(wall) => wall.bottom + noise < point.z < wall.top - noise
+    :rectangle(rectangle) => rectangle.bottom + noise < point.z < rectangle.top - noise
+  }
+}
+
+// A search that's given no point from a band.
+spec fn Member.second_search(self, points: [Point], search: Search) -> Scan {
+  Scan.of(@points_around(points, search), search)
+}
+
+// Whether a measured member's lean and offset are within 0.2 mm/m and 0.8 mm of the second
+// search's.
+spec fn Member.is_unmoved(
+  self,
+  points: [Point],
+  search: Search,
+  criteria: Criteria,
+  finding: Finding,
+) -> Bool {
+  second = @measure(@second_search(points, search), criteria)
+  not leaves_out_anything(criteria) or identical(finding, second) or match finding.verdict {
+    :unmeasured(_) => true
+    :passed(ours) | :failed(ours) => match second.verdict {
+      :unmeasured(_) => false
+      :passed(theirs) | :failed(theirs) =>
+        apart(ours.lean, theirs.lean) <= 0.0002 and apart(ours.offset, theirs.offset) <= 0.0008
+    }
+  }
+}
+
+spec fn apart(a: Deviation, b: Deviation) -> F64 {
+  east = a.toward.x * a.amount - b.toward.x * b.amount
+  north = a.toward.y * a.amount - b.toward.y * b.amount
+  (east * east + north * north).sqrt()
+}
+
+// No finding says that more was seen than its own member's points show. No wall is passed while a
+// stretch of it is out, and one that's sound is passed. A rectangular column is passed only if it
+// was measured in both directions and all four edges are within tolerance, and then it is.
+spec fn Member.is_true_in(self, scan: Scan, criteria: Criteria, finding: Finding) -> Bool {
+  @was_seen(scan, criteria, finding)
+    and @is_judged_right(scan, criteria, finding)
+    and (self is not :wall(wall)
+      or (finding.verdict is :passed(_)) == wall.deserves_pass(scan, criteria))
+}
+
 spec fn Member.was_seen(self, scan: Scan, criteria: Criteria, finding: Finding) -> Bool {
   match self {
     :column(column) => column.was_seen(scan, criteria, finding.seen)
