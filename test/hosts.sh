@@ -9,7 +9,7 @@ hosts/cpp/build.sh
 runs='' failed=0
 for run in 'tests 2 1200 3' 'wall_tests 1 0' 'wall_tests 0 8' 'part_tests 1 0' 'part_tests 0 8' \
   'slip_tests 2 0' 'slip_tests 0 12' 'board_tests 4 12' 'rectangle_tests 4' 'rectangle_draws 0 5' \
-  'band_tests 4' 'band_draws 0 4'; do
+  'band_tests 4 dist/cased.xyz' 'band_draws 0 4'; do
   dist/$run &
   runs="$runs $!"
 done
@@ -75,6 +75,44 @@ expect_site 1 '^R2 .* UNMEASURED: seen in only one direction$' dist/one.txt dist
 
 echo 'rectangle R3 5 7 0.6 0 0 0 3' > dist/one.txt
 expect_site 2 'member 0 has a bad' dist/one.txt /dev/null
+
+# Writes a design that has these lines.
+design() { printf '%s\n' "$@" > dist/one.txt; }
+
+wall='wall W1 -3 0 3 0 0.25 0 3.2'
+design 'skip 0.5 0.5' "$wall"
+expect_site 0 '^W1 .* passed ' dist/one.txt dist/cased.xyz
+[ "$(sed -n 2p dist/site.out)" = 'left out: 0.50 m at the foot, 0.50 m at the head' ]
+sed -n 3p dist/site.out | grep -q '^member '
+mv dist/site.out dist/site.before
+design "$wall" 'skip 0.5 0.5'
+expect_site 0 '^W1 .* passed ' dist/one.txt dist/cased.xyz
+cmp dist/site.before dist/site.out
+
+design "$wall"
+expect_site 1 '^W1 .* UNMEASURED' dist/one.txt dist/cased.xyz
+sed -n 2p dist/site.out | grep -q '^member '
+mv dist/site.out dist/site.before
+design 'skip 0 0' "$wall"
+expect_site 1 '^W1 .* UNMEASURED' dist/one.txt dist/cased.xyz
+cmp dist/site.before dist/site.out
+
+design 'skip -0 0.25' "$wall"
+expect_site 1 '^left out: 0\.00 m at the foot, 0\.25 m at the head$' dist/one.txt /dev/null
+design 'skip 1 0' "$wall"
+expect_site 1 '^left out: 1\.00 m at the foot, 0\.00 m at the head$' dist/one.txt /dev/null
+
+for line in 'skip' 'skip 0.5' 'skip 0.5 0.5 0.5' 'skip nan 0'; do
+  design "$line" "$wall"
+  expect_site 2 "one.txt:1: can't understand" dist/one.txt dist/cased.xyz
+done
+
+design 'skip -1 0' "$wall"
+expect_site 2 'a band has to be' dist/one.txt dist/cased.xyz
+design 'skip 0 0' "$wall" 'skip 0 0'
+expect_site 2 "one.txt:3: can't understand" dist/one.txt dist/cased.xyz
+design 'skip 0.5 0.5'
+expect_site 2 'has no members' dist/one.txt dist/cased.xyz
 
 printf '0 0 0\n1 2\n' > dist/short.xyz
 expect_site 2 "short.xyz:2: can't understand" dist/design.txt dist/short.xyz

@@ -1,5 +1,8 @@
 // Tests the built library on simulated scans of members that have casings or slipped tops in their
-// bands. Its argument is the number of seeds.
+// bands. Its arguments are the number of seeds, and a file to write a cased wall's scan to, for the
+// site program.
+#include <fstream>
+
 #include "bands.hpp"
 
 static void expect_measured(const std::string &name, Built built, unsigned seed, const plumb_Finding &finding,
@@ -94,8 +97,19 @@ static void test_wide_bands_leave_nothing_and_bad_ones_are_refused(Kind kind, un
   }
 }
 
+static void write_cased_wall(const char *path) {
+  Built built{wall};
+  std::ofstream file(path);
+  for (Point point : Scan(built, built.cased_at_both_ends(), 0).points) {
+    file << point.x << ' ' << point.y << ' ' << point.z << '\n';
+  }
+
+  EXPECT(file.flush());
+}
+
 int main(int argc, char **argv) {
-  EXPECT(argc == 2);
+  EXPECT(argc == 3);
+  write_cased_wall(argv[2]);
   for (int seed = 0; seed < std::atoi(argv[1]); seed++) {
     for (Kind kind : all_three) {
       test_a_true_member_passes_between_its_casings(kind, seed);

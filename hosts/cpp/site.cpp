@@ -6,13 +6,17 @@
 #include <cstdio>
 #include <cstring>
 #include <fstream>
+#include <optional>
 #include <sstream>
 
 #include "plumb.hpp"
 
+struct Bands { double foot = 0, head = 0; };
+
 struct Design {
   std::vector<std::string> names;
   std::vector<plumb_Member> members;
+  std::optional<Bands> bands;
 };
 
 // Passes each line that isn't blank or a comment to `parse`, which returns whether it understood.
@@ -38,7 +42,13 @@ static Design read_design(const std::string &path) {
   Design design;
   read_lines(path, [&](std::istream &fields) {
     std::string kind, name;
-    fields >> kind >> name;
+    fields >> kind;
+    if (kind == "skip" && !design.bands) {
+      Bands &bands = design.bands.emplace();
+      return !(fields >> bands.foot >> bands.head).fail();
+    }
+
+    fields >> name;
     if (kind == "column") {
       plumb_Column c{};
       fields >> c.center.x >> c.center.y >> c.radius >> c.bottom >> c.top;
@@ -132,6 +142,9 @@ int main(int argc, char **argv) try {
   plumb_Settings settings = plumb_default_settings();
   if (argc == 4) settings.search.seed = parse_seed(argv[3]);
   Design design = read_design(argv[1]);
+  auto [foot, head] = design.bands.value_or(Bands{});
+  settings.criteria.foot_band = foot;
+  settings.criteria.head_band = head;
   std::vector<plumb::Point> points = read_scan(argv[2]);
 
   std::vector<int32_t> labels(points.size());
@@ -139,6 +152,11 @@ int main(int argc, char **argv) try {
 
   std::printf("%zu points, %zu surfaces, %td points of clutter\n", points.size(), report.surfaces.size(),
               std::count(labels.begin(), labels.end(), plumb_unlabeled));
+  if (foot > 0 || head > 0) {
+    // A band may be written as -0.
+    std::printf("left out: %.2f m at the foot, %.2f m at the head\n", std::abs(foot), std::abs(head));
+  }
+
   std::printf("member   height  girth  verdict  lean           offset\n");
 
   bool has_all_passed = true;
