@@ -278,12 +278,17 @@ test "the labels don't depend on the bands" {
 // Most generated numbers are refused, so these are spread over the range that isn't.
 fn extreme(pick: u8) -> F64 { [1e-300, 1e-6, 0.01, 0.025, 0.15, 1.0, 2.0, 1e9][pick % 8] }
 
-test "no settings or design make it panic" (picks: [u8; 9]) {
+test "no settings or design make it panic" (picks: [u8; 9], foot: u8?, head: u8?) {
   [resolution, max_distance, radius, share, tolerance, length, thickness, height, scale] =
     picks.map(extreme) else panic("there are nine")
   settings = Settings {
     search: Search { resolution, max_distance, min_radius: 1e-300, max_radius: 1e300 },
-    criteria: Criteria { max_offset: tolerance, min_girth_seen: min(share, 1.0) },
+    criteria: Criteria {
+      max_offset: tolerance,
+      min_girth_seen: min(share, 1.0),
+      foot_band: foot.map(extreme) else 0.0,
+      head_band: head.map(extreme) else 0.0,
+    },
   }
 
   design: List<Member> = [

@@ -1,6 +1,6 @@
 #!/bin/sh
-# Checks a floor that's 36 m square, from 47 million points, with each kind of column. It needs
-# about two minutes and 4 GB.
+# Checks a floor that's 36 m square, from 47 million points, with each kind of column, and with
+# bands. It needs about three minutes and 4 GB.
 # Run test/hosts.sh first, in the project's folder, to build the tests.
 set -e
 

@@ -1,5 +1,6 @@
 // Tests the built library on simulated scans. Its arguments are the floor's bays each way, the
-// scanner's rays to a turn, and the number of floors to try. One more has rectangular columns.
+// scanner's rays to a turn, and the number of floors to try. One more has rectangular columns,
+// and another has bands.
 #include <chrono>
 #include <cstdio>
 #include <cstdlib>
@@ -48,12 +49,14 @@ static void expect_no_scaffold_surface(const Floor &floor, const std::vector<Poi
   for (int64_t vote : votes) EXPECT(vote <= 0);
 }
 
-static void test_a_floor_is_measured(int bays, int rays_per_turn, unsigned seed, Floor::Columns columns) {
+static void test_a_floor_is_measured(int bays, int rays_per_turn, unsigned seed, Floor::Columns columns,
+                                     double band = 0) {
   Floor floor(bays, seed, columns);
   std::vector<Point> points = scanner::scan(floor.solids, floor.stations, rays_per_turn, seed);
   std::vector<int32_t> labels(points.size(), 12345678);
   plumb_Settings settings = plumb_default_settings();
   settings.search.seed = seed;
+  settings.criteria.foot_band = settings.criteria.head_band = band;
 
   auto start = std::chrono::steady_clock::now();
   plumb::Report report = plumb::check_floor(points, floor.design, settings, labels);
@@ -128,6 +131,7 @@ int main(int argc, char **argv) {
   }
 
   test_a_floor_is_measured(std::atoi(argv[1]), std::atoi(argv[2]), 1, Floor::rectangular);
+  test_a_floor_is_measured(std::atoi(argv[1]), std::atoi(argv[2]), 1, Floor::round, 0.5);
 
   test_bad_input_is_refused();
   test_the_seed_fixes_the_labels_on_any_threads();
