@@ -11,7 +11,7 @@ import ./src/rectangles { Rectangle }
 import ./src/scan { Scan, is_among }
 import ./src/search { Search }
 import ./src/shapes { Point, Shape, is_coordinate }
-import ./src/verdicts { Criteria, Deviation, Finding, not_found }
+import ./src/verdicts { Criteria, Finding, not_found }
 import ./src/walls { Wall }
 
 pub type Member = column(Column) | wall(Wall) | rectangle(Rectangle)
@@ -200,6 +200,12 @@ fn Member.check(self, points: [Point], scan: Scan, criteria: Criteria) -> Findin
   // that it then missed are all on one side, and the rest have a false lean. So the figures have to
   // agree with a second search that never sees the bands, and otherwise give way to it.
   second = part.measure(Scan.of(part.points_around(points, scan.search), scan.search), criteria)
+  prove if criteria.is_valid() {
+    part.is_true_in(part.second_search(points, scan.search), criteria, second)
+  }
+
+  prove if criteria.is_valid() { part.has_true_finding(points, scan, criteria, finding) }
+  prove if criteria.is_valid() { part.has_true_finding(points, scan, criteria, second) }
   if finding.agrees_with(second) { finding } else { second }
 }
 

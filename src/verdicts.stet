@@ -1,5 +1,7 @@
 // Decides whether a member passes, from what was seen of it and how it stands.
 
+part terms/verdicts
+
 import ./coverage { Coverage }
 import ./shapes { PlanPoint }
 
@@ -98,6 +100,8 @@ pub const not_found = Finding { verdict: :unmeasured(:not_found), seen: Coverage
 
 // Whether both were measured, and have the same figures.
 pub fn Finding.agrees_with(self, other: Finding) -> Bool {
+  claim if result { @is_close_to(other) }
+
   (:passed(ours) | :failed(ours)) = @verdict else return false
   (:passed(theirs) | :failed(theirs)) = other.verdict else return false
   ours.is_same_as(theirs)

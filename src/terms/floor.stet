@@ -136,9 +136,13 @@ spec fn Member.has_true_finding(
   criteria: Criteria,
   finding: Finding,
 ) -> Bool {
-  @is_true_in(scan, criteria, finding)
-    or (leaves_out_anything(criteria)
-      and @is_true_in(@second_search(points, scan.search), criteria, finding))
+  opaque
+
+  if identical(finding, @measure(scan, criteria)) { return @is_true_in(scan, criteria, finding) }
+  if not leaves_out_anything(criteria) { return false }
+
+  second = @second_search(points, scan.search)
+  identical(finding, @measure(second, criteria)) and @is_true_in(second, criteria, finding)
 }
 
 spec fn leaves_out_anything(criteria: Criteria) -> Bool {
@@ -168,27 +172,20 @@ spec fn Member.is_unmoved(
   criteria: Criteria,
   finding: Finding,
 ) -> Bool {
-  second = @measure(@second_search(points, search), criteria)
-  not leaves_out_anything(criteria) or identical(finding, second) or match finding.verdict {
-    :unmeasured(_) => true
-    :passed(ours) | :failed(ours) => match second.verdict {
-      :unmeasured(_) => false
-      :passed(theirs) | :failed(theirs) =>
-        apart(ours.lean, theirs.lean) <= 0.0002 and apart(ours.offset, theirs.offset) <= 0.0008
-    }
-  }
-}
+  opaque
 
-spec fn apart(a: Deviation, b: Deviation) -> F64 {
-  east = a.toward.x * a.amount - b.toward.x * b.amount
-  north = a.toward.y * a.amount - b.toward.y * b.amount
-  (east * east + north * north).sqrt()
+  if not leaves_out_anything(criteria) or finding.verdict is :unmeasured(_) { return true }
+
+  second = @measure(@second_search(points, search), criteria)
+  identical(finding, second) or finding.is_close_to(second)
 }
 
 // No finding says that more was seen than its own member's points show. No wall is passed while a
 // stretch of it is out, and one that's sound is passed. A rectangular column is passed only if it
 // was measured in both directions and all four edges are within tolerance, and then it is.
 spec fn Member.is_true_in(self, scan: Scan, criteria: Criteria, finding: Finding) -> Bool {
+  opaque
+
   @was_seen(scan, criteria, finding)
     and @is_judged_right(scan, criteria, finding)
     and (self is not :wall(wall)

@@ -13,6 +13,8 @@ pub spec fn Rectangle.is_judged_right(
   opaque
 
   survey = @survey(scan, criteria)
+  if not @is_surveyed(scan, criteria, survey) { return false }
+
   counts = survey.faces.map(face => face.state is not :unseen)
   is_seen = finding.seen.girth >= criteria.min_girth_seen
     and finding.seen.height >= criteria.min_height_seen
@@ -22,8 +24,7 @@ pub spec fn Rectangle.is_judged_right(
     and survey.is_solid
     and every face in survey.faces { face.state is not :irregular }
 
-  @is_surveyed(scan, criteria, survey)
-    and (finding.verdict is :unmeasured(:one_direction)) == (is_seen and not has_both_directions)
+  (finding.verdict is :unmeasured(:one_direction)) == (is_seen and not has_both_directions)
     and (finding.verdict is :unmeasured(_)) == not is_measured
     and (finding.verdict is :passed(_))
       == (is_measured and survey.outline.has_edges_within(criteria))
