@@ -2,7 +2,7 @@
 
 import ./extraction { unlabeled }
 import ./grid { cells_per_side }
-import ./labeling { Surface, find_surfaces, group, labeled }
+import ./labeling { Surface, find_surfaces, group, labeled, labels_for }
 import ./search { Search }
 import ./shapes { PlanPoint, Point, Shape }
 
@@ -40,6 +40,10 @@ pub fn Scan.new(points: [Point], labels: [i32], surfaces: [Surface], search: Sea
 
 // Searches these points for their surfaces.
 pub fn Scan.of(points: [Point], search: Search) -> Scan {
+  claim any surfaces: List<Surface> {
+    result.is_made_of(points, labels_for(points, search), surfaces, search)
+  }
+
   var labels = List.filled(points.size, unlabeled)
   surfaces = find_surfaces(points, search, edit labels)
   Scan.new(points, labels, surfaces, search)
