@@ -3,6 +3,8 @@
 ## Open questions about the spec
 - **How little may be left between the bands?** The ticket sets no least height, so there's none, as
   there's none for a member that's shortened by hand. Rule 3 then goes by what's between the bands.
+  But with under about 0.8 m left, noise alone can put a lean out by over 0.5 mm/m, so rules 4 and 12
+  can't be relied on. Should such a member be unmeasured?
 
 ## Rules that must always hold
 1. A point belongs to at most one surface, and lies on the surface that its label names.
@@ -30,6 +32,9 @@
   coverage are those of that part. Only "the designed bottom" is the level that the design gives.
 - Every offset is taken at the designed bottom, with the measured lean carried down to it, and that's
   the one that a verdict or a choice of the worst face, end, edge or stretch goes by.
+- If there's a band, a member that's measured is measured again, from a search of just the points around
+  it that are over `max_distance` clear of its bands. That finding is reported instead, unless both have
+  the same figures, to 0.2 mm/m and 0.8 mm. This is rule 12 outranking "as when it's shortened by hand".
 - Lean and offset come from one cylinder or plane, fitted to the member's points between its bottom
   and top, or to those of a wall's worst stretch. A bow in a member's height, or a local bulge, isn't
   reported.

@@ -36,6 +36,29 @@ counterclockwise from east.
     rectangle NAME X Y WIDTH DEPTH ANGLE BOTTOM TOP
     wall NAME X1 Y1 X2 Y2 THICKNESS BOTTOM TOP
 
+## Leaving out the foot and the head
+
+Guards around the feet and formwork around the tops make true members irregular. To leave out a band
+above each member's bottom and one below its top, set `criteria.foot_band` and `criteria.head_band`. The
+site program reads them from one optional line, anywhere in the design, and reports them above its table:
+
+    skip FOOT HEAD
+
+Each member is then judged on what's between its bands, as if you had shortened its design. So wherever
+this page speaks of a member's height, including the `height` that's reported, it means that part. The
+offset, twist and built size are still those at the designed bottom, with the measured lean carried down
+to it. A member with nothing left is unmeasured, as `not_found`. The labels don't change.
+
+- **Whatever stands in a band is ignored, even a top that has slipped.** A lintel there doesn't count as
+  a sight of its wall either.
+- **Leave at least 0.8 m between the bands.** No least height is enforced, and a short part gives a noisy
+  lean. With 0.3 m left, a bare column's has been out by 1.5 mm/m, which is enough to get it passed.
+- What's in a band can still upset the search for surfaces. So a member that's measured is checked by a
+  second search, without the points in its bands. If the figures differ by over 0.2 mm/m or 0.8 mm, or it
+  has none, you get the second finding.
+- A member can also be unmeasured because the search was upset, most often a round column. Try another
+  seed.
+
 ## What counts against a wall
 
 Each face is judged as a whole, and so is each stretch of it that's 2 m long or more. A stretch
@@ -178,13 +201,15 @@ your project's specification.
 | `criteria.max_offset` | 0.025 | How far the foot may be from the design |
 | `criteria.min_height_seen` | 0.6 | With less of its height seen, a member is unmeasured |
 | `criteria.min_girth_seen` | 1/3 | The same, for its circumference, perimeter or length |
+| `criteria.foot_band`, `head_band` | 0, 0 | The heights to leave out above each member's bottom and below its top |
 | `search.seed` | 0 | The same scan, settings and seed give the same labels |
 | `search.resolution` | 0.025 | The scan is thinned to this for the search. Raise it if points are over twice as far apart |
 | `search.max_distance` | 0.01 | How far a point may be from its surface. Allow three times the scanner's noise |
 | `search.min_radius`, `max_radius` | 0.06, 2 | The cylinders to look for |
 
 It uses every core, and may be called from several threads. On four cores, 47 million points of a
-floor that's 36 m square took 20 to 30 seconds, in a process of 4 GB, with either kind of column.
+floor that's 36 m square took 20 to 30 seconds, in a process of 4 GB, with either kind of column, and
+with or without bands.
 
 ## What's proved
 
@@ -199,7 +224,13 @@ For every call of `check_floor` that returns, whatever the scan:
   member or a setting is out of range. The reason that's given is true, and names the first bad point
   or member. The labels are left as they were.
 - **Findings.** There's one for each member, in order. It's worked out from that member alone, and
-  from your points under the labels that you're given.
+  from your points under the labels that you're given. If there's a band, it may instead be worked out
+  from the second search, and what's said below about points and surfaces is then true of that search's.
+- **Bands.** What's said below is about the part of a member that's between its bands, and one with no
+  such part is `not_found`. The second search is given only points of yours that are over `max_distance`
+  clear of the bands. If there's a band, a measured member's lean and offset are within 0.2 mm/m and
+  0.8 mm of that search's. That it's given every point that matters is only tested. So is that the offset
+  of a round column or a wall is carried down to the designed bottom.
 - **Verdicts.** A member whose reported coverage is under either minimum is unmeasured. A passed one
   has its reported lean and offset within tolerance, and a failed one doesn't. Working out the lean
   and offset, and telling that a member is irregular, are only tested.
@@ -224,7 +255,8 @@ For every call of `check_floor` that returns, whatever the scan:
   That it's the right place is only tested.
 - **Rectangular columns.** One is measured exactly when enough of it was seen, two neighboring faces
   count, and it isn't found to be irregular. It then passes exactly when all four edges of the faces'
-  planes are within both tolerances. A face counts only if its own points show enough of it. The reason
+  planes are within both tolerances, with the offset taken at the designed bottom.
+  A face counts only if its own points show enough of it. The reason
   is `one_direction` exactly when enough was seen and no two neighbors count. Only a measured one has
   a twist, and it has a size exactly when both of those faces count. Finding the planes, telling that
   it's irregular, that a well seen face does count, the directions of the lean and offset, and the
@@ -264,6 +296,9 @@ All of this is on simulated scans with 2 mm of noise. **It hasn't been tried on 
   From 7 to 16 m, so is one true column in 100 that's built into a wall.
 - That a rectangular column isn't passed if its top 0.4 m or more has slipped by enough to make a lean
   of 3 mm/m, and is still within reach.
+- That with a casing, a slip or a bend in each band, a member is measured to 0.5 mm/m and 2 mm. The bands
+  are 0.3 to 1.2 m, on members that are 3.2 m high. Of 1,200 of each kind, two round columns were
+  unmeasured, and none was wrong. The figures above are for members with no bands.
 - That the labels are the same on any number of threads, which the proof takes for granted. The
   compiler does check that the call reads no clock, file or outside random source.
 - The C++ in hosts/cpp/.
