@@ -255,12 +255,11 @@ For every call of `check_floor` that returns, whatever the scan:
   That it's the right place is only tested.
 - **Rectangular columns.** One is measured exactly when enough of it was seen, two neighboring faces
   count, and it isn't found to be irregular. It then passes exactly when all four edges of the faces'
-  planes are within both tolerances, with the offset taken at the designed bottom.
-  A face counts only if its own points show enough of it. The reason
-  is `one_direction` exactly when enough was seen and no two neighbors count. Only a measured one has
-  a twist, and it has a size exactly when both of those faces count. Finding the planes, telling that
-  it's irregular, that a well seen face does count, the directions of the lean and offset, and the
-  values of the twist and sizes are only tested.
+  planes are within both tolerances, with the offset taken at the designed bottom. A face counts only
+  if its own points show enough of it. The reason is `one_direction` exactly when enough was seen and
+  no two neighbors count. Only a measured one has a twist, and it has a size exactly when both of those
+  faces count. Finding the planes, telling that it's irregular, that a well seen face does count, the
+  directions of the lean and offset, and the values of the twist and sizes are only tested.
 
 The limits and formulas that these rest on are written out a second time for the claims, in
 src/terms/, so that a slip in the code's own doesn't change both.
@@ -298,7 +297,7 @@ All of this is on simulated scans with 2 mm of noise. **It hasn't been tried on 
   of 3 mm/m, and is still within reach.
 - That with a casing, a slip or a bend in each band, a member is measured to 0.5 mm/m and 2 mm. The bands
   are 0.3 to 1.2 m, on members that are 3.2 m high. Of 1,200 of each kind, two round columns were
-  unmeasured, and none was wrong. The figures above are for members with no bands.
+  unmeasured, and none was wrong. The other figures in this list are for members with no bands.
 - That the labels are the same on any number of threads, which the proof takes for granted. The
   compiler does check that the call reads no clock, file or outside random source.
 - The C++ in hosts/cpp/.
