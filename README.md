@@ -213,36 +213,33 @@ with or without bands.
 
 ## What's proved
 
-For every call of `check_floor` that returns, whatever the scan:
+These hold for every call of `check_floor` that returns, whatever the scan. **They don't prove that a
+passed member is plumb.** They prove that a verdict follows from what was found. Finding the surfaces,
+telling a member from a board, a wrapping or another wall, telling that it's irregular, and fitting its
+lean and offset are only tested. REVIEWS.md has cases where those go wrong.
 
 - **Labels.** Each is `unlabeled` or names one reported surface, and the point is within
   `max_distance` of that surface, as worked out in floating point. Each surface's point count is
   exactly the number of points with its label. Only the points and the `search` settings decide the
-  labels, and not the design, the criteria or what the array held. That any surface is found is only
-  tested.
+  labels, and not the design, the criteria or what the array held.
 - **Refusals.** A call is refused exactly when the counts of points and labels differ, or a point, a
   member or a setting is out of range. The reason that's given is true, and names the first bad point
   or member. The labels are left as they were.
-- **Findings.** There's one for each member, in order. It's worked out from that member alone, and
-  from your points under the labels that you're given. If there's a band, it may instead be worked out
-  from the second search, and what's said below about points and surfaces is then true of that search's.
-- **Bands.** What's said below is about the part of a member that's between its bands, and one with no
-  such part is `not_found`. The second search is given only points of yours that are over `max_distance`
-  clear of the bands. If there's a band, a measured member's lean and offset are within 0.2 mm/m and
-  0.8 mm of that search's. That it's given every point that matters is only tested. So is that the offset
-  of a round column or a wall is carried down to the designed bottom.
+- **Findings.** There's one for each member, in order, and the other members in the design don't affect
+  it. With no bands, it's worked out from your points under the labels that you get back.
 - **Verdicts.** A member whose reported coverage is under either minimum is unmeasured. A passed one
-  has its reported lean and offset within tolerance, and a failed one doesn't. Working out the lean
-  and offset, and telling that a member is irregular, are only tested.
-- **Coverage.** The reported height is no more than the member's own points show, at levels where
-  they show enough of its girth. The reported girth is no more than they show at some level. A gap
-  between points counts as seen, up to four times `resolution`. Its own points are between its ends,
-  on a surface that matches its design by the limits in NOTES.md, or for a failed wall, on a face
-  that's a thickness out. Finding the axis that a column is unrolled around, and the middle of a
-  wall's plane, is only tested. So is that the girth is the median level's, and that neither figure
-  is too low. A rectangular column's own points are any of yours that are within reach of a face's
-  designed plane, give or take `max_distance`. Finding where each face starts and ends, and leaving
-  out props and walls, are only tested.
+  has its reported lean and offset within tolerance, and a failed one doesn't.
+- **Coverage.** The reported height and girth are no more than the points at the member show. A gap of up
+  to four times `resolution` counts as seen, and a level counts toward the height only if enough of its
+  girth shows. The points that may count are between the member's bottom and top, and are:
+  - for a round column or a wall, on a surface that matches its design by the limits in NOTES.md. A
+    failed wall's may be on a face that's a thickness out.
+  - for a rectangular column, any that are as near a face's designed plane as a face is looked for, give
+    or take `max_distance`.
+
+  It's only tested that neither figure is too low, and that the girth is the median level's and not the
+  best one's. So is finding a round column's axis, the middle of a wall's plane, and where a rectangular
+  column's faces start and end.
 - **Walls.** A wall passes exactly when all of these hold:
   - A face passes as a whole, and neither face fails or is found to be stepped or bent.
   - Every stretch that's found on either face is regular and within tolerance.
@@ -250,16 +247,27 @@ For every call of `check_floor` that returns, whatever the scan:
   - Nor is one found a thickness beyond any 2 m that has only one face.
   - It's under 2 m long, or `min_girth_seen` of every 2 m is found on one face or the other.
 
-  Measuring a face, finding its steps, bends, stretches and second faces, and working out how much of
-  each 2 m was seen are only tested. A finding has an `unseen_at` exactly when a part wasn't seen.
-  That it's the right place is only tested.
-- **Rectangular columns.** One is measured exactly when enough of it was seen, two neighboring faces
-  count, and it isn't found to be irregular. It then passes exactly when all four edges of the faces'
-  planes are within both tolerances, with the offset taken at the designed bottom. A face counts only
-  if its own points show enough of it. The reason is `one_direction` exactly when enough was seen and
-  no two neighbors count. Only a measured one has a twist, and it has a size exactly when both of those
-  faces count. Finding the planes, telling that it's irregular, that a well seen face does count, the
-  directions of the lean and offset, and the values of the twist and sizes are only tested.
+  A finding has an `unseen_at` exactly when its reason is `part_unseen`. Finding that place, finding the
+  stretches and second faces, and working out how much of each 2 m was seen are only tested.
+- **Rectangular columns.**
+  - One is measured exactly when enough of it was seen, two neighboring faces count, and it isn't found
+    to be irregular. If enough was seen and no two neighbors count, the reason is `one_direction`.
+  - A face counts only if the points at it show enough of it. That a well seen face does count is only
+    tested.
+  - A measured one passes exactly when all four edges are within both tolerances, with the offset taken
+    at the designed bottom. A face that doesn't count is assumed to be parallel to its opposite, the
+    designed size away, so its edges aren't measured.
+  - Only a measured one has a twist, and it has a size exactly when both of those faces count. Their
+    values, and the directions of the lean and offset, are only tested.
+- **Bands.** If there's a band, a member with nothing left is `not_found`. For any other, the rules on
+  coverage, walls and rectangular columns hold of the part that's left, in one of two searches. The first
+  gives your labels. The second is given only points of yours that are over `max_distance` clear of the
+  bands, and its surfaces aren't reported. A measured member's lean and offset are then within 0.2 mm/m
+  and 0.8 mm of the second's.
+
+  It's only tested that the second search gets every point that matters, that what's in a band rarely
+  leaves a member unmeasured, and that a round column's or a wall's offset is carried down to the designed
+  bottom.
 
 The limits and formulas that these rest on are written out a second time for the claims, in
 src/terms/, so that a slip in the code's own doesn't change both.
